@@ -1,0 +1,22 @@
+# Notes
+
+## Open questions about the spec
+- **May change be spent on the same basket?** We say no. Otherwise a produce voucher would buy soap
+  by way of its change. Change and cash due are shown apart, and one is never taken off the other.
+- **Is a cent of cash worth a whole token?** The spec asks for the lowest cash, so yes: a $5.00
+  no-change token is spent on the last $0.01, and $4.99 is forfeited. A shopper who would rather
+  keep it leaves it out of the sale.
+- **Are matching tokens earned in the sale, or tied to another payment?** We say no. They're pieces
+  that the shopper already holds, and the market's rules treat them like any other kind.
+- **Is the shopper's cash limited?** We say no. Cash buys anything, in any amount, and isn't listed.
+
+## Rules that must always hold
+1. I never pay more cash than I have to.
+2. Nothing pays for goods that it isn't allowed to buy.
+3. I'm never asked for a piece that I don't hold.
+4. Every cent is accounted for: each item is paid exactly, and all that I hand over is spent, given
+   back as change or shown as forfeited.
+5. The excess on a no-change token is forfeited, and never comes back as cash.
+6. I never hand over a piece that I could have kept without paying more cash.
+7. Of the ways to pay the least cash, I get the one that forfeits least, or I'm told that it may not
+   be.
