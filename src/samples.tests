@@ -1,0 +1,27 @@
+// A small market, and short ways to write a sale, for the other tests.
+import ./market { Item, Kind, Market, Sale, Stack }
+import ./money { Cents, Denomination }
+
+pub fn no_change(denominations: [Denomination], buys: List<Text>) -> Kind {
+  Kind { denominations: Set.of(denominations), buys: Set.of(buys), gives_change: false }
+}
+
+pub fn with_change(denominations: [Denomination], buys: List<Text>) -> Kind {
+  Kind { ..no_change(denominations, buys), gives_change: true }
+}
+
+pub fn farmers_market() -> Market {
+  var market = Market { goods: Set(), kinds: Map() }
+  for goods in ["produce", "dairy", "bread", "honey", "soap"] { market.goods.add(goods) }
+  market.kinds["snap"] = no_change([100, 500], ["produce", "dairy", "bread", "honey"])
+  market.kinds["match"] = no_change([100, 200], ["produce"])
+  market.kinds["senior"] = no_change([300, 400, 500], ["produce", "honey"])
+  market.kinds["health"] = with_change([500, 1000], ["produce", "dairy"])
+  market
+}
+
+pub fn item(goods: Str, price: Cents) -> Item { Item { name: goods, goods, price } }
+
+pub fn stack(count: Size, kind: Str, value: Denomination) -> Stack { Stack { kind, value, count } }
+
+pub fn sale(basket: List<Item>, wallet: List<Stack>) -> Sale { Sale { basket, wallet } }
