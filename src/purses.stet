@@ -1,0 +1,85 @@
+// A wallet sorted into a purse for each kind of payment, and the handfuls that can be taken out.
+import ./coverage { Coverage }
+import ./market { Kind, Market, Sale }
+import ./money { Cents, Denomination }
+
+// `stacks` has the largest pieces first.
+pub data Purse { kind: Kind, stacks: List<Held> }
+
+// A stack, and its position in the wallet.
+pub data Held { position: Size, value: Denomination, count: Size }
+
+// How many pieces are taken from each of a purse's stacks, and what they come to.
+pub data Handful { counts: List<Int>, total: Int }
+
+// The purses are in the order in which the shopper would rather spend them, and are the payers of
+// `coverage`. No-change kinds come first, so that an excess falls where it's given back. Then come
+// the kinds that buy least, since the others are more use next time.
+pub data Purses { all: List<Purse>, coverage: Coverage }
+
+pub fn Purses.new(market: Market, sale: Sale) -> Purses {
+  var costs = Map<Text, Cents>()
+  for item in sale.basket { costs.get_or_insert(item.goods, 0) += item.price }
+  basket_total = costs.values().sum()
+
+  var stacks = Map<Text, List<Held>>()
+  for position, stack in sale.wallet {
+    // Pieces beyond the price of the whole basket can't matter, and their sum might overflow.
+    count = min(stack.count, basket_total / stack.value + 1)
+    if count == 0 { continue }
+    stacks.get_or_insert(stack.kind, []).push(Held { position, value: stack.value, count })
+  }
+
+  var all = List<Purse>()
+  for name, kind in market.kinds {
+    held = stacks.get(name) else continue
+    all.push(Purse { kind, stacks: held.sorted_by(stack => -stack.value) })
+  }
+
+  all.sort_by(purse => (purse.kind.gives_change, purse.kind.buys.size))
+  coverage = Coverage(all.map(purse => purse.kind.buys), costs)
+  Purses { all, coverage }
+}
+
+pub fn Purse.everything(self) -> Handful {
+  Handful {
+    counts: @stacks.map(stack => Int(stack.count)),
+    total: @stacks.sum(stack => stack.value * stack.count),
+  }
+}
+
+pub fn Purses.everything(self) -> List<Handful> { @all.map(purse => purse.everything()) }
+
+pub fn totals(handfuls: [Handful]) -> List<Int> { handfuls.map(handful => handful.total) }
+
+// Puts back pieces until each one that's left is needed to cover as much as before. One pass is
+// enough, since putting a piece back never makes another one less needed.
+pub fn Purses.put_back_spares(self, edit handfuls: List<Handful>) {
+  var amounts = totals(handfuls)
+  covered = @coverage.covered(amounts)
+  for at, purse in reverse @all {
+    amounts[at] = 0
+    needed = covered - @coverage.covered(amounts)
+
+    edit handful = handfuls[at]
+    for index, stack in purse.stacks {
+      spare = min(handful.counts[index], (handful.total - needed) / stack.value)
+      handful.counts[index] -= spare
+      handful.total -= spare * stack.value
+    }
+
+    amounts[at] = handful.total
+  }
+}
+
+// What each handful pays, if each pays all that it can without lowering what the earlier ones pay.
+pub fn Purses.spending(self, handfuls: [Handful]) -> List<Int> {
+  var spent = List.filled(handfuls.size, 0), covered = 0
+  for at, handful in handfuls {
+    spent[at] = handful.total
+    spent[at] = @coverage.covered(spent) - covered
+    covered += spent[at]
+  }
+
+  spent
+}
