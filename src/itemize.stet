@@ -1,0 +1,77 @@
+// Turns a handful from each purse into a Split, which says what each stack pays toward each item.
+import ./market { Sale }
+import ./money { Cents }
+import ./purses { Handful, Purses, totals }
+import ./splits { Payment, Split, Tender }
+
+// What's left of a stack's money or of an item's price, and its position in the sale.
+data Balance { position: Size, left: Int }
+
+// The handfuls must have no spare piece, so that no stack's excess is as much as one of its pieces.
+pub fn itemize(sale: Sale, purses: Purses, handfuls: [Handful]) -> Split {
+  var tenders = List.filled(sale.wallet.size, Tender {})
+  var funds = List.filled(handfuls.size, Deque<Balance>())
+  for payer, purse in purses.all {
+    for at, stack in purse.stacks {
+      count = handfuls[payer].counts[at]
+      if count == 0 { continue }
+      tenders[stack.position].count = count
+      funds[payer].push_back(Balance { position: stack.position, left: count * stack.value })
+    }
+  }
+
+  var debts = Map<Text, Deque<Balance>>()
+  for position, item in sale.basket {
+    if item.price == 0 { continue }
+    debts.get_or_insert(item.goods, Deque()).push_back(Balance { position, left: item.price })
+  }
+
+  var payments = List<Payment>()
+  for route in purses.coverage.routes(purses.spending(handfuls)) {
+    edit owed = debts.get(route.goods) else panic("a route leads to goods in the basket")
+    pay(route.amount, edit funds[route.payer], edit owed, edit payments)
+  }
+
+  payments.sort_by(payment => (payment.stack, payment.item))
+
+  for payer, purse in purses.all {
+    for excess in funds[payer] {
+      edit tender = tenders[excess.position]
+      if purse.kind.gives_change {
+        tender.change = excess.left
+      } else {
+        tender.forfeited = excess.left
+      }
+    }
+  }
+
+  var cash = List<Cents>.filled(sale.basket.size, 0)
+  for _, owed in debts {
+    for debt in owed { cash[debt.position] = debt.left }
+  }
+
+  scarce_goods = purses.coverage.scarce_goods(totals(purses.everything()))
+  Split { tenders, payments, cash, scarce_goods }
+}
+
+// Pays `total` from the first funds to the first debts, and drops each one as it reaches zero.
+fn pay(
+  total: Cents,
+  edit funds: Deque<Balance>,
+  edit debts: Deque<Balance>,
+  edit payments: List<Payment>,
+) {
+  var unpaid: Int = total
+  while unpaid > 0 {
+    amount = min(unpaid, min(funds[0].left, debts[0].left))
+    payments.push(Payment { stack: funds[0].position, item: debts[0].position, amount })
+    unpaid -= amount
+    draw(edit funds, amount)
+    draw(edit debts, amount)
+  }
+}
+
+fn draw(edit balances: Deque<Balance>, amount: Int) {
+  balances[0].left -= amount
+  if balances[0].left == 0 { _ = balances.pop_front() }
+}

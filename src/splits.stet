@@ -1,0 +1,27 @@
+// The answer for one sale. Stacks and items are named by their positions in its wallet and basket.
+
+pub module
+
+import ./money { Cents }
+
+pub data Split {
+  tenders: List<Tender>,    // One for each stack in the wallet.
+  payments: List<Payment>,  // In the order of the stacks, and then of the items.
+  cash: List<Cents>,        // The cash due on each item in the basket.
+
+  // Why the cash due can't be less: it's what these goods cost, less the value of every piece in
+  // the wallet that may buy any of them.
+  scarce_goods: Set<Text>,
+}
+
+// How many pieces of a stack to hand over, and what becomes of the part that pays for nothing.
+pub data Tender { count: Size = 0, change: Cents = 0, forfeited: Cents = 0 }
+
+// What the pieces from one stack pay toward one item.
+pub data Payment { stack: Size, item: Size, amount: Cents }
+
+pub fn Split.cash_due(self) -> Int { @cash.sum() }
+
+pub fn Split.change(self) -> Int { @tenders.sum(tender => tender.change) }
+
+pub fn Split.forfeited(self) -> Int { @tenders.sum(tender => tender.forfeited) }
