@@ -28,10 +28,6 @@ pub fn Market.may_buy(self, kind: Str, goods: Str) -> Bool {
   @kinds.get(kind) is some(rules) and rules.buys.has(goods)
 }
 
-pub fn Market.gives_change(self, kind: Str) -> Bool {
-  @kinds.get(kind) is some(rules) and rules.gives_change
-}
-
 // Whether the market's rules cover everything that they and the sale name.
 pub spec fn Market.accepts(self, sale: Sale) -> Bool {
   (every _, kind in @kinds {

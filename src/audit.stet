@@ -1,0 +1,83 @@
+// Checks a finished split against the sale. It shares nothing with the code that found the split,
+// so the promises hold whatever that code does.
+import ./market { Market, Sale }
+import ./promises {
+  accounts_for_each_stack, are_allowed, keeps_change_rules, paid_from, paid_toward, pays_each_item,
+}
+import ./splits { Payment, Split }
+
+pub fn passes(market: Market, sale: Sale, split: Split) -> Bool {
+  claim if result { are_allowed(market, sale, split.payments) }
+  claim if result {
+    pays_each_item(sale, split) and accounts_for_each_stack(sale, split)
+  }
+
+  claim if result { keeps_change_rules(market, sale, split) }
+
+  check_payments(market, sale, split.payments)
+    and check_items(sale, split)
+    and check_stacks(sale, split)
+    and check_change(market, sale, split)
+}
+
+fn check_payments(market: Market, sale: Sale, payments: [Payment]) -> Bool {
+  claim result == are_allowed(market, sale, payments)
+
+  payments.all(payment => {
+    payment.stack < sale.wallet.size
+      and payment.item < sale.basket.size
+      and market.may_buy(sale.wallet[payment.stack].kind, sale.basket[payment.item].goods)
+  })
+}
+
+fn check_items(sale: Sale, split: Split) -> Bool {
+  claim if result { pays_each_item(sale, split) }
+
+  if split.cash.size != sale.basket.size { return false }
+  var paid = List.filled(sale.basket.size, 0)
+  for done, payment in split.payments {
+    invariant every at in 0..paid.size { paid[at] == paid_toward(split.payments[..done], at) }
+
+    paid[payment.item] += payment.amount
+  }
+
+  for at, item in sale.basket {
+    if paid[at] + split.cash[at] != item.price { return false }
+  }
+
+  true
+}
+
+fn check_stacks(sale: Sale, split: Split) -> Bool {
+  claim if result { accounts_for_each_stack(sale, split) }
+
+  if split.tenders.size != sale.wallet.size { return false }
+  var paid = List.filled(sale.wallet.size, 0)
+  for done, payment in split.payments {
+    invariant every at in 0..paid.size { paid[at] == paid_from(split.payments[..done], at) }
+
+    paid[payment.stack] += payment.amount
+  }
+
+  for at, tender in split.tenders {
+    stack = sale.wallet[at]
+    excess = tender.change + tender.forfeited
+    if tender.count > stack.count or excess >= stack.value { return false }
+    if paid[at] + excess != tender.count * stack.value { return false }
+  }
+
+  true
+}
+
+fn check_change(market: Market, sale: Sale, split: Split) -> Bool {
+  claim result == keeps_change_rules(market, sale, split)
+
+  if split.tenders.size != sale.wallet.size { return false }
+  for at, tender in split.tenders {
+    kind = market.kinds.get(sale.wallet[at].kind) else return false
+    forbidden = if kind.gives_change { tender.forfeited } else { tender.change }
+    if forbidden != 0 { return false }
+  }
+
+  true
+}

@@ -1,0 +1,57 @@
+import ./samples { farmers_market, item, sale, stack }
+import ./splits { Tender }
+
+// A $2 token pays for $1.50 of produce, a $5 voucher for $4 of dairy, and cash for $3 of soap.
+fn right_split() -> Split {
+  var scarce_goods = Set<Text>()
+  scarce_goods.add("soap")
+  Split {
+    tenders: [Tender { count: 1, forfeited: 50 }, Tender { count: 1, change: 100 }],
+    payments: [
+      Payment { stack: 0, item: 0, amount: 150 },
+      Payment { stack: 1, item: 1, amount: 400 },
+    ],
+    cash: [0, 0, 300],
+    scarce_goods,
+  }
+}
+
+fn passes_after(alter: fn(edit Split)) -> Bool {
+  var split = right_split()
+  alter(edit split)
+  passes(
+    farmers_market(),
+    sale(
+      [item("produce", 150), item("dairy", 400), item("soap", 300)],
+      [stack(1, "match", 200), stack(2, "health", 500)],
+    ),
+    split,
+  )
+}
+
+test "a right split passes" {
+  expect passes_after(_ => {})
+}
+
+test "change can't be spent on soap" {
+  expect not passes_after(split => {
+    split.payments.push(Payment { stack: 1, item: 2, amount: 100 })
+    split.tenders[1].change = 0
+    split.cash[2] = 200
+  })
+}
+
+test "a cent can't go missing" {
+  expect not passes_after(split => split.cash[2] = 299)
+  expect not passes_after(split => split.tenders[0].forfeited = 49)
+  expect not passes_after(split => split.payments[0].item = 3)
+}
+
+test "a token's excess can't be change, and a voucher's change can't be forfeited" {
+  expect not passes_after(split => split.tenders[0] = Tender { count: 1, change: 50 })
+  expect not passes_after(split => split.tenders[1] = Tender { count: 1, forfeited: 100 })
+}
+
+test "a voucher can't be cashed in" {
+  expect not passes_after(split => split.tenders[1] = Tender { count: 2, change: 600 })
+}

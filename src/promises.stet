@@ -1,0 +1,50 @@
+// What a split promises, in terms of the market's rules and the sale alone. Only claims use these.
+
+pub module
+
+import ./market { Market, Sale }
+import ./splits { Payment, Split }
+
+pub spec fn paid_toward(payments: [Payment], item: Int) -> Int {
+  payments.sum(payment => if payment.item == item { payment.amount } else { 0 })
+}
+
+pub spec fn paid_from(payments: [Payment], stack: Int) -> Int {
+  payments.sum(payment => if payment.stack == stack { payment.amount } else { 0 })
+}
+
+// Each payment goes from a stack in the wallet to an item in the basket that its kind may buy.
+pub spec fn are_allowed(market: Market, sale: Sale, payments: [Payment]) -> Bool {
+  every payment in payments {
+    payment.stack < sale.wallet.size
+      and payment.item < sale.basket.size
+      and market.kinds.get(sale.wallet[payment.stack].kind) is some(kind)
+      and kind.buys.has(sale.basket[payment.item].goods)
+  }
+}
+
+// Each item's payments and cash come to exactly its price.
+pub spec fn pays_each_item(sale: Sale, split: Split) -> Bool {
+  split.cash.size == sale.basket.size and every at, item in sale.basket {
+    paid_toward(split.payments, at) + split.cash[at] == item.price
+  }
+}
+
+// The shopper holds the pieces that are handed over, and each cent of them is spent, given back or
+// forfeited. What isn't spent is less than one piece, so none is handed over just for its change.
+pub spec fn accounts_for_each_stack(sale: Sale, split: Split) -> Bool {
+  split.tenders.size == sale.wallet.size and every at, tender in split.tenders {
+    tender.count <= sale.wallet[at].count
+      and tender.change + tender.forfeited < sale.wallet[at].value
+      and paid_from(split.payments, at) + tender.change + tender.forfeited
+        == tender.count * sale.wallet[at].value
+  }
+}
+
+// A no-change kind gets no change, and a kind that gives change forfeits nothing.
+pub spec fn keeps_change_rules(market: Market, sale: Sale, split: Split) -> Bool {
+  split.tenders.size == sale.wallet.size and every at, tender in split.tenders {
+    market.kinds.get(sale.wallet[at].kind) is some(kind)
+      and if kind.gives_change { tender.forfeited == 0 } else { tender.change == 0 }
+  }
+}
