@@ -1,12 +1,15 @@
 // Checks a finished split against the sale. It shares nothing with the code that found the split,
 // so the promises hold whatever that code does.
+import ./floor { cash_floor }
 import ./market { Market, Sale }
 import ./promises {
-  accounts_for_each_stack, are_allowed, keeps_change_rules, paid_from, paid_toward, pays_each_item,
+  accounts_for_each_stack, are_allowed, has_lowest_cash, keeps_change_rules, paid_from, paid_toward,
+  pays_each_item,
 }
 import ./splits { Payment, Split }
 
 pub fn passes(market: Market, sale: Sale, split: Split) -> Bool {
+  claim if result { has_lowest_cash(market, sale, split) }
   claim if result { are_allowed(market, sale, split.payments) }
   claim if result {
     pays_each_item(sale, split) and accounts_for_each_stack(sale, split)
@@ -18,6 +21,7 @@ pub fn passes(market: Market, sale: Sale, split: Split) -> Bool {
     and check_items(sale, split)
     and check_stacks(sale, split)
     and check_change(market, sale, split)
+    and split.cash_due() == cash_floor(market, sale, split.scarce_goods)
 }
 
 fn check_payments(market: Market, sale: Sale, payments: [Payment]) -> Bool {

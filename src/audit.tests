@@ -55,3 +55,15 @@ test "a token's excess can't be change, and a voucher's change can't be forfeite
 test "a voucher can't be cashed in" {
   expect not passes_after(split => split.tenders[1] = Tender { count: 2, change: 600 })
 }
+
+test "a split that adds up fails if less cash would do, whichever goods it calls scarce" {
+  is_produce_scarce = each(false, true)
+  is_dairy_scarce = each(false, true)
+  expect not passes_after(split => {
+    _ = split.payments.remove(0)
+    split.tenders[0] = Tender {}
+    split.cash[0] = 150
+    if is_produce_scarce { split.scarce_goods.add("produce") }
+    if is_dairy_scarce { split.scarce_goods.add("dairy") }
+  })
+}

@@ -48,3 +48,21 @@ pub spec fn keeps_change_rules(market: Market, sale: Sale, split: Split) -> Bool
       and if kind.gives_change { tender.forfeited == 0 } else { tender.change == 0 }
   }
 }
+
+// Any way at all to spend the wallet: it keeps to the rules, overpays no item, and overdraws no
+// stack. The rest of the basket would be paid in cash.
+pub spec fn is_possible(market: Market, sale: Sale, payments: [Payment]) -> Bool {
+  are_allowed(market, sale, payments)
+    and (every at, item in sale.basket { paid_toward(payments, at) <= item.price })
+    and (every at, stack in sale.wallet { paid_from(payments, at) <= stack.count * stack.value })
+}
+
+pub spec fn cash_left_by(sale: Sale, payments: [Payment]) -> Int {
+  sale.basket.sum(item => item.price) - payments.sum(payment => payment.amount)
+}
+
+pub spec fn has_lowest_cash(market: Market, sale: Sale, split: Split) -> Bool {
+  every rival: List<Payment> {
+    if is_possible(market, sale, rival) { split.cash.sum() <= cash_left_by(sale, rival) }
+  }
+}

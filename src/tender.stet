@@ -5,13 +5,16 @@ pub module
 import ./audit
 import ./itemize { itemize }
 import ./market { Market, Refusal, Sale }
-import ./promises { accounts_for_each_stack, are_allowed, keeps_change_rules, pays_each_item }
+import ./promises {
+  accounts_for_each_stack, are_allowed, has_lowest_cash, keeps_change_rules, pays_each_item,
+}
 import ./purses { Purses }
 import ./splits { Split }
 
 // Says which pieces to hand over, what they pay for, and the cash that's still due.
 pub fn split(market: Market, sale: Sale) -> Split fails Refusal {
   claim succeeds == market.accepts(sale)
+  claim if succeeds { has_lowest_cash(market, sale, result) }
   claim if succeeds { are_allowed(market, sale, result.payments) }
   claim if succeeds {
     pays_each_item(sale, result) and accounts_for_each_stack(sale, result)
