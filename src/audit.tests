@@ -13,6 +13,7 @@ fn right_split() -> Split {
     ],
     cash: [0, 0, 300],
     scarce_goods,
+    is_least_waste: true,
   }
 }
 

@@ -52,6 +52,9 @@ pub fn Coverage.new(buys: [Set<Text>], costs: Map<Text, Cents>) -> Coverage {
   Coverage { network, payer_count: buys.size, links, goods, later_capacities }
 }
 
+// How many edges there are, which is roughly the work of finding a flow.
+pub fn Coverage.size(self) -> Size { @network.edge_count }
+
 // The most of the basket that can be paid for, if each payer has this much.
 pub fn Coverage.covered(self, amounts: [Int]) -> Int {
   @flow(amounts).edge_flows[..@payer_count].sum(spent => Int(spent))

@@ -1,14 +1,16 @@
 // Turns a handful from each purse into a Split, which says what each stack pays toward each item.
 import ./market { Sale }
 import ./money { Cents }
-import ./purses { Handful, Purses, totals }
+import ./purses { Purses, totals }
+import ./search { Choice }
 import ./splits { Payment, Split, Tender }
 
 // What's left of a stack's money or of an item's price, and its position in the sale.
 data Balance { position: Size, left: Int }
 
 // The handfuls must have no spare piece, so that no stack's excess is as much as one of its pieces.
-pub fn itemize(sale: Sale, purses: Purses, handfuls: [Handful]) -> Split {
+pub fn itemize(sale: Sale, purses: Purses, choice: Choice) -> Split {
+  handfuls = choice.handfuls
   var tenders = List.filled(sale.wallet.size, Tender {})
   var funds = List.filled(handfuls.size, Deque<Balance>())
   for payer, purse in purses.all {
@@ -51,7 +53,7 @@ pub fn itemize(sale: Sale, purses: Purses, handfuls: [Handful]) -> Split {
   }
 
   scarce_goods = purses.coverage.scarce_goods(totals(purses.everything()))
-  Split { tenders, payments, cash, scarce_goods }
+  Split { tenders, payments, cash, scarce_goods, is_least_waste: choice.is_least_waste }
 }
 
 // Pays `total` from the first funds to the first debts, and drops each one as it reaches zero.

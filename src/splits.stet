@@ -12,6 +12,9 @@ pub data Split {
   // Why the cash due can't be less: it's what these goods cost, less the value of every piece in
   // the wallet that may buy any of them.
   scarce_goods: Set<Text>,
+
+  // False if the search ran out of effort, so that the same cash might do with less forfeited.
+  is_least_waste: Bool,
 }
 
 // How many pieces of a stack to hand over, and what becomes of the part that pays for nothing.

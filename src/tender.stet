@@ -9,10 +9,17 @@ import ./promises {
   accounts_for_each_stack, are_allowed, has_lowest_cash, keeps_change_rules, pays_each_item,
 }
 import ./purses { Purses }
+import ./search
 import ./splits { Split }
 
+// About a second of searching.
+pub const default_effort = 20_000_000
+
 // Says which pieces to hand over, what they pay for, and the cash that's still due.
-pub fn split(market: Market, sale: Sale) -> Split fails Refusal {
+//
+// The cash due is always the lowest possible. `effort` only limits the search for the least
+// wasteful way to get there, and the answer's `is_least_waste` is false if it wasn't enough.
+pub fn split(market: Market, sale: Sale, effort: Size = default_effort) -> Split fails Refusal {
   claim succeeds == market.accepts(sale)
   claim if succeeds { has_lowest_cash(market, sale, result) }
   claim if succeeds { are_allowed(market, sale, result.payments) }
@@ -23,14 +30,8 @@ pub fn split(market: Market, sale: Sale) -> Split fails Refusal {
   claim if succeeds { keeps_change_rules(market, sale, result) }
 
   market.check_sale(sale)
-  answer = propose(market, sale)
+  purses = Purses(market, sale)
+  answer = itemize(sale, purses, search.choose(purses, effort))
   if not audit.passes(market, sale, answer) { panic("a split failed its audit") }
   answer
-}
-
-fn propose(market: Market, sale: Sale) -> Split {
-  purses = Purses(market, sale)
-  var handfuls = purses.everything()
-  purses.put_back_spares(edit handfuls)
-  itemize(sale, purses, handfuls)
 }

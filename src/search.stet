@@ -1,0 +1,164 @@
+// Of the handfuls that cover as much as the whole wallet does, finds those that waste least.
+//
+// That's as hard as subset sum, so it's a branch and bound with a limit on its work. It starts from
+// a choice that covers the most and only tries others that do, so stopping early never costs cash.
+import ./coverage { unlimited }
+import ./purses { Handful, Purse, Purses, totals }
+
+// A handful from each purse, and whether the search got far enough to know that none is better.
+pub data Choice { handfuls: List<Handful>, is_least_waste: Bool }
+
+// The order of the fields makes any forfeit worse than any amount of change.
+data Waste { forfeited: Int = 0, change: Int = 0 }
+
+Waste is Ordered
+
+type Effort { left: Int }
+type OutOfEffort {}
+
+// What it costs to make a handful or set up a flow, where a stack or an edge costs 1.
+const overhead = 30
+
+// `taken` has the total that's being tried for each of the first purses.
+type Search {
+  purses: read Purses,
+  full: List<Int>,
+  target: Int,
+  effort: Effort,
+  options: List<List<Handful>> = [],
+  taken: List<Int> = [],
+  best: List<Int>,
+  best_waste: Waste,
+}
+
+pub fn choose(purses: Purses, effort: Size) -> Choice {
+  var start = purses.everything()
+  full = totals(start)
+  purses.put_back_spares(edit start)
+
+  var search = Search {
+    purses,
+    full,
+    target: purses.coverage.covered(full),
+    effort: Effort { left: effort },
+    best: totals(start),
+    best_waste: waste_of(purses, start),
+  }
+
+  var is_finished = true
+  search.run() catch _ { is_finished = false }
+
+  // A search that stopped early may have left a spare piece in its best choice.
+  var handfuls = if search.options.size == purses.all.size { search.best_handfuls() } else { start }
+  purses.put_back_spares(edit handfuls)
+  Choice { handfuls, is_least_waste: is_finished or waste_of(purses, handfuls) == Waste {} }
+}
+
+fn Effort.spend(edit self, cost: Int) fails OutOfEffort {
+  if cost > @left { fail OutOfEffort {} }
+  @left -= cost
+}
+
+fn Waste.plus(self, purse: Purse, excess: Int) -> Waste {
+  if purse.kind.gives_change {
+    Waste { ..self, change: @change + excess }
+  } else {
+    Waste { ..self, forfeited: @forfeited + excess }
+  }
+}
+
+fn waste_of(purses: Purses, handfuls: [Handful]) -> Waste {
+  var waste = Waste {}
+  for at, spent in purses.spending(handfuls) {
+    waste = waste.plus(purses.all[at], handfuls[at].total - spent)
+  }
+
+  waste
+}
+
+// For each total that the purse can make, the handful with the fewest pieces, smallest total first.
+// No piece is added to a handful that has already reached `enough`.
+fn handfuls_from(purse: Purse, enough: Int, edit effort: Effort) -> List<Handful> {
+  var by_total = Map<Int, Handful>()
+  by_total[0] = Handful { counts: List.filled(purse.stacks.size, 0), total: 0 }
+  for at, stack in purse.stacks {
+    effort.spend(by_total.size * (overhead + purse.stacks.size))
+    for base in by_total.values() {
+      var handful = copy base
+      while handful.counts[at] < stack.count and handful.total < enough {
+        effort.spend(overhead + purse.stacks.size)
+        handful.counts[at] += 1
+        handful.total += stack.value
+        if by_total.get(handful.total) is some(known)
+            and known.counts.sum() <= handful.counts.sum() {
+          continue
+        }
+
+        by_total[handful.total] = handful
+      }
+    }
+  }
+
+  by_total.values().sorted_by(handful => handful.total)
+}
+
+fn Search.run(edit self) fails OutOfEffort {
+  none_taken = List.filled(@full.size, 0)
+  for at, purse in @purses.all {
+    var alone = copy none_taken
+    alone[at] = unlimited
+    enough = @covered(alone)
+    @options.push(handfuls_from(purse, enough, edit @effort))
+  }
+
+  @visit(0, Waste {})
+}
+
+fn Search.covered(edit self, amounts: [Int]) -> Int fails OutOfEffort {
+  @effort.spend(overhead + @purses.coverage.size())
+  @purses.coverage.covered(amounts)
+}
+
+// Tries each way to go on from `taken`, which covers `covered` and has wasted `waste`. Each level
+// spends more effort than there are purses, so the depth is at most the effort's square root.
+fn Search.visit(edit self, covered: Int, waste: Waste) fails OutOfEffort {
+  @effort.spend(@full.size)
+  if not @could_be_best(waste) { return }
+  at = @taken.size
+  if at == @full.size {
+    @best = @taken
+    @best_waste = waste
+    return
+  }
+
+  // Below `needed`, all of the later purses can't make up the rest. Above `room`, it's all excess.
+  needed = @target - @covered(@taken + [0] + @full[at + 1..])
+  room = @covered(@taken + [Int(unlimited)] + List.filled(@full.size - at - 1, 0)) - covered
+  first = @options[at].partition_point(handful => handful.total < needed)
+  over = @options[at].partition_point(handful => handful.total <= room)
+
+  // The totals that fit come first, so that a search that stops early has tried the likeliest.
+  for index in reverse first..over { @try_total(@options[at][index].total, covered, room, waste) }
+  if over < @options[at].size { @try_total(@options[at][over].total, covered, room, waste) }
+}
+
+fn Search.try_total(edit self, total: Int, covered: Int, room: Int, waste: Waste)
+    fails OutOfEffort {
+  spent = min(total, room)
+  next_waste = waste.plus(@purses.all[@taken.size], total - spent)
+  @taken.push(total)
+  @visit(covered + spent, next_waste)
+  _ = @taken.pop()
+}
+
+// Later purses can only add to the waste. A tie goes to whichever takes more from earlier purses.
+fn Search.could_be_best(self, waste: Waste) -> Bool {
+  waste < @best_waste or (waste == @best_waste and @taken[..] >= @best[..@taken.size])
+}
+
+fn Search.best_handfuls(self) -> List<Handful> {
+  List.filled_by(@best.size, at => {
+    @options[at].first_where(handful => handful.total == @best[at])
+      else panic("a total without a spare piece is among the options")
+  })
+}

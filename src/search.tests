@@ -1,0 +1,38 @@
+import ./market { Item, Stack }
+import ./samples { farmers_market, item, sale, stack }
+import ./tender
+
+// How many pieces of each stack are handed over.
+fn counts(basket: List<Item>, wallet: List<Stack>) -> List<Int> {
+  answer = tender.split(farmers_market(), sale(basket, wallet))
+  expect answer.is_least_waste
+  answer.tenders.map(each => Int(each.count))
+}
+
+test "the pieces that fit are found, though neither largest first nor smallest first would" {
+  wallet: List<Stack> = [stack(1, "senior", 500), stack(1, "senior", 400), stack(2, "senior", 300)]
+  expect counts([item("honey", 800)], wallet) == [1, 0, 1]
+  expect counts([item("honey", 600)], wallet) == [0, 0, 2]
+}
+
+test "a flexible token is spent if that saves a forfeit" {
+  expect counts([item("produce", 700)], [stack(2, "senior", 500), stack(9, "snap", 100)]) == [1, 2]
+}
+
+test "taking change is better than forfeiting a cent" {
+  expect counts([item("produce", 199)], [stack(1, "match", 200), stack(1, "health", 1000)])
+    == [0, 1]
+}
+
+test "ties go to the least change, then to the most restricted kind, then to the fewest pieces" {
+  produce: List<Item> = [item("produce", 450)]
+  expect counts(produce, [stack(1, "health", 1000), stack(1, "health", 500)]) == [0, 1]
+  expect counts(produce, [stack(9, "snap", 100), stack(9, "match", 100)]) == [0, 5]
+  expect counts(produce, [stack(9, "match", 100), stack(9, "match", 200)]) == [1, 2]
+}
+
+test "with no effort the cash is still lowest, and the answer says that it may be wasteful" {
+  shopper = sale([item("honey", 800)], [stack(1, "senior", 500), stack(3, "senior", 300)])
+  answer = tender.split(farmers_market(), shopper, effort: 0)
+  expect (answer.cash_due(), answer.forfeited(), answer.is_least_waste) == (0, 100, false)
+}
