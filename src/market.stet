@@ -2,7 +2,7 @@
 
 pub module
 
-import ./money { Cents, Denomination, max_cents }
+import ./money { Cents, Denomination, dollars, max_cents }
 
 // The rules for one kind of voucher or token.
 pub data Kind { denominations: Set<Denomination>, buys: Set<Text>, gives_change: Bool }
@@ -23,6 +23,17 @@ pub type Refusal =
   | unknown_kind(Text)
   | unknown_denomination(kind: Text, value: Denomination)
   | basket_too_large
+
+pub Refusal is Shown {
+  fn text(self) -> Text {
+    match self {
+      :unknown_goods(goods) => "the market has no goods called \"{goods}\""
+      :unknown_kind(kind) => "the market has no kind of payment called \"{kind}\""
+      :unknown_denomination(kind, value) => "{kind} doesn't come in {dollars(value)}"
+      :basket_too_large => "the basket comes to more than {dollars(max_cents)}"
+    }
+  }
+}
 
 pub fn Market.may_buy(self, kind: Str, goods: Str) -> Bool {
   @kinds.get(kind) is some(rules) and rules.buys.has(goods)

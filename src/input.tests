@@ -1,0 +1,57 @@
+import ./samples { farmers_market, item, no_change, sale, stack, with_change }
+
+const rules = "goods produce dairy\ngoods soap\nkind match no-change 1 2.00 buys produce\n"
+
+fn market_mistake(line: Str) -> Text {
+  _ = read_market(rules + line) catch bad {
+    expect bad.number == 4
+    return bad.message
+  }
+
+  "accepted"
+}
+
+fn sale_mistake(line: Str) -> Text {
+  _ = read_sale(farmers_market(), "# Ann\n\n" + line) catch bad {
+    expect bad.number == 3
+    return bad.message
+  }
+
+  "accepted"
+}
+
+test "a market's goods and kinds are read" {
+  market = read_market(rules + "  kind health\tgives-change $5 buys produce dairy")
+  expect market.goods.keys() == ["produce", "dairy", "soap"]
+  expect market.kinds.entry_list().map(entry => (entry.key, entry.value)) == [
+    ("match", no_change([100, 200], ["produce"])),
+    ("health", with_change([500], ["produce", "dairy"])),
+  ]
+}
+
+test "a sale is read, whatever its line endings, and an item needn't have a name" {
+  text = "\u{feff}item 4.5 produce #2  jalapeños\r\n\r\nhold 3 match 2\r\nitem 0 soap"
+  peppers = Item { name: "#2 jalapeños", goods: "produce", price: 450 }
+  expect read_sale(farmers_market(), text)
+    == sale([peppers, item("soap", 0)], [stack(3, "match", 200)])
+}
+
+test "a mistake in the rules is reported with its line" {
+  expect market_mistake("kind match no-change 5 buys dairy") == "match already has its rules"
+  expect market_mistake("kind a no-change 5 buys diary") == `the market has no goods called "diary"`
+  expect market_mistake("kind a no-change 0 buys dairy") == "a piece can't be worth nothing"
+  expect market_mistake(each("goods", "kind a", "item 1 soap")).starts_with(`expected "goods`)
+
+  rest = each("5 buys dairy", "no-change buys dairy", "no-change 5 buys", "no-change 5 dairy")
+  expect market_mistake("kind a {rest}") == "expected \"{kind_form}\""
+}
+
+test "a mistake in a sale is reported with its line" {
+  expect sale_mistake("item 1 wine Merlot") == `the market has no goods called "wine"`
+  expect sale_mistake("item -1 soap")
+    == `"-1" isn't an amount such as 4.50, from $0.00 to $40,000,000.00`
+  expect sale_mistake("hold 1 mach 2") == `the market has no kind of payment called "mach"`
+  expect sale_mistake("hold 1 match 3") == "match doesn't come in $3.00"
+  expect sale_mistake("hold 1.5 match 2") == `"1.5" isn't a number of pieces`
+  expect sale_mistake(each("item 1", "hold 1 match", "hold 1 match 2 2")).starts_with("expected")
+}
