@@ -1,0 +1,83 @@
+// These tests run the real main on a simulated machine.
+import server/scenarios { CommandResult, run_command, write_file }
+
+const example_rules: [u8] = embed "../examples/rules.txt"
+const example_sale: [u8] = embed "../examples/sale.txt"
+
+fn with_tool(scene: fn()) {
+  scenarios.run(main, autostart: false, () => {
+    write_file("rules", example_rules)
+    write_file("sale", example_sale)
+    scene()
+  })
+}
+
+fn refused(exit_code: u8, message: Str) -> CommandResult {
+  CommandResult { exit_code, stderr: "tender: {message}\n" }
+}
+
+test "a sale from standard input gets a receipt" with scenarios {
+  sale = "item 4.50 produce Kale\nitem 2 crafts Card\nhold 3 match 2\nhold 1 snap 1\n"
+  expected = """
+    Hand over 2 x $2.00 match    $4.00
+      for Kale                   $4.00
+
+    Hand over 1 x $1.00 snap     $1.00
+      for Kale                   $0.50
+      forfeited                  $0.50
+
+    Pay in cash                  $2.00
+      for Card                   $2.00
+
+    Basket                       $6.50
+    Paid by vouchers and tokens  $4.50
+    Forfeited                    $0.50
+    Change to give back          $0.00
+    Cash due                     $2.00
+
+    """
+  with_tool(() => {
+    expect run_command("rules", input: sale) == CommandResult { stdout: expected }
+  })
+}
+
+test "each kind of failure has its message and its exit code" with scenarios {
+  with_tool(() => {
+    expect run_command("rules", input: "\nhold 1 match 5")
+      == refused(1, "sale, line 2: match doesn't come in $5.00")
+    expect run_command("rules", input: "item 40000000 bread\nitem 0.01 bread")
+      == refused(1, "the basket comes to more than $40,000,000.00")
+
+    write_file("typo", "kind match no-change 1 buys fruit")
+    expect run_command("typo sale")
+      == refused(1, `rules, line 1: the market has no goods called "fruit"`)
+
+    write_file("latin1", [u8(0xf1)])
+    expect run_command("rules latin1") == refused(1, "sale: the text isn't UTF-8")
+    expect run_command("rules nothing") == refused(2, "nothing: no such file or folder")
+    expect run_command("").exit_code == 2
+  })
+}
+
+test "a name can't send control characters to the terminal" with scenarios {
+  with_tool(() => {
+    expect run_command("rules", input: "item 1 bread \u{1b}[2J").stdout.contains("for \u{fffd}[2J")
+    expect not run_command("rules", input: "item 1 \u{1b}[2J").stderr.contains("\u{1b}")
+  })
+}
+
+test "a damaged file gets a receipt or a message" (is_rules: Bool, position: u16, new_byte: u8?)
+    with scenarios {
+  var damaged = if is_rules { copy example_rules } else { copy example_sale }
+  index = Int(position) % damaged.size
+  if new_byte is some(byte) { damaged[index] = byte } else { damaged.truncate(index) }
+  with_tool(() => {
+    write_file(if is_rules { "rules" } else { "sale" }, damaged)
+    run = run_command("rules sale")
+    if run.exit_code == 0 {
+      expect run.stdout.contains("Cash due") and run.stderr == ""
+    } else {
+      expect run.exit_code == 1 and run.stdout == "" and run.stderr.starts_with("tender: ")
+    }
+  })
+}

@@ -1,0 +1,60 @@
+// Writes a split for the cashier to read out.
+
+pub module
+
+import unicode
+import ./market { Sale }
+import ./money { dollars }
+import ./splits { Split }
+
+const cut_short_note =
+  "The cash due is the lowest possible, but other pieces might forfeit less or need less change.\n"
+
+// `split` has to be the answer for this sale.
+pub fn receipt(sale: Sale, split: Split) -> Text {
+  rows = tender_rows(sale, split) + cash_rows(sale, split) + total_rows(sale, split)
+  text = unicode.format_table(rows, [:left, :right])
+  if split.is_least_waste { text } else { "{text}\n{cut_short_note}" }
+}
+
+fn row(label: Str, cents: Int) -> List<Text> { [label, dollars(cents)] }
+
+fn tender_rows(sale: Sale, split: Split) -> List<List<Text>> {
+  var rows = List<List<Text>>()
+  for payments in split.payments.chunks_by(payment => payment.stack) {
+    stack = sale.wallet[payments[0].stack]
+    tender = split.tenders[payments[0].stack]
+    label = "Hand over {tender.count} x {dollars(stack.value)} {stack.kind}"
+    rows.push(row(label, tender.count * stack.value))
+    for payment in payments {
+      rows.push(row("  for {sale.basket[payment.item].name}", payment.amount))
+    }
+
+    if tender.change > 0 { rows.push(row("  change", tender.change)) }
+    if tender.forfeited > 0 { rows.push(row("  forfeited", tender.forfeited)) }
+    rows.push([])
+  }
+
+  rows
+}
+
+fn cash_rows(sale: Sale, split: Split) -> List<List<Text>> {
+  if split.cash_due() == 0 { return [] }
+  var rows: List<List<Text>> = [row("Pay in cash", split.cash_due())]
+  for at, item in sale.basket {
+    if split.cash[at] > 0 { rows.push(row("  for {item.name}", split.cash[at])) }
+  }
+
+  rows.push([])
+  rows
+}
+
+fn total_rows(sale: Sale, split: Split) -> List<List<Text>> {
+  [
+    row("Basket", sale.basket.sum(item => item.price)),
+    row("Paid by vouchers and tokens", split.payments.sum(payment => payment.amount)),
+    row("Forfeited", split.forfeited()),
+    row("Change to give back", split.change()),
+    row("Cash due", split.cash_due()),
+  ]
+}
