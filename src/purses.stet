@@ -3,8 +3,14 @@ import ./coverage { Coverage }
 import ./market { Kind, Market, Sale }
 import ./money { Cents, Denomination }
 
-// `stacks` has the largest pieces first.
-pub data Purse { kind: Kind, stacks: List<Held> }
+// `stacks` has the largest pieces first, and `step` is the greatest common divisor of their values.
+pub data Purse { kind: Kind, stacks: List<Held>, step: Int }
+
+fn Purse.new(kind: Kind, stacks: [Held]) -> Purse {
+  var step = 0
+  for stack in stacks { step = step.gcd(stack.value) }
+  Purse { kind, stacks: stacks.sorted_by(stack => -stack.value), step }
+}
 
 // A stack, and its position in the wallet.
 pub data Held { position: Size, value: Denomination, count: Size }
@@ -33,7 +39,7 @@ pub fn Purses.new(market: Market, sale: Sale) -> Purses {
   var all = List<Purse>()
   for name, kind in market.kinds {
     held = stacks.get(name) else continue
-    all.push(Purse { kind, stacks: held.sorted_by(stack => -stack.value) })
+    all.push(Purse(kind, held))
   }
 
   all.sort_by(purse => (purse.kind.gives_change, purse.kind.buys.size))

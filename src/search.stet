@@ -123,7 +123,7 @@ fn Search.covered(edit self, amounts: [Int]) -> Int fails OutOfEffort {
 // spends more effort than there are purses, so the depth is at most the effort's square root.
 fn Search.visit(edit self, covered: Int, waste: Waste) fails OutOfEffort {
   @effort.spend(@full.size)
-  if not @could_be_best(waste) { return }
+  if not @could_be_best(@least_final_waste(covered, waste)) { return }
   at = @taken.size
   if at == @full.size {
     @best = @taken
@@ -151,7 +151,17 @@ fn Search.try_total(edit self, total: Int, covered: Int, room: Int, waste: Waste
   _ = @taken.pop()
 }
 
-// Later purses can only add to the waste. A tie goes to whichever takes more from earlier purses.
+// The later purses only make multiples of their common step, so whole dollars have to overshoot
+// odd cents. At best that falls on the last purse, which gives change if any does.
+fn Search.least_final_waste(self, covered: Int, waste: Waste) -> Waste {
+  if @taken.size == @full.size { return waste }
+  var step = 0
+  for purse in @purses.all[@taken.size..] { step = step.gcd(purse.step) }
+  left = @target - covered
+  waste.plus(@purses.all[@full.size - 1], left.round_up(step) - left)
+}
+
+// A tie goes to whichever takes more from earlier purses.
 fn Search.could_be_best(self, waste: Waste) -> Bool {
   waste < @best_waste or (waste == @best_waste and @taken[..] >= @best[..@taken.size])
 }

@@ -36,3 +36,15 @@ test "with no effort the cash is still lowest, and the answer says that it may b
   answer = tender.split(farmers_market(), shopper, effort: 0)
   expect (answer.cash_due(), answer.forfeited(), answer.is_least_waste) == (0, 100, false)
 }
+
+test "whole dollars aren't searched for the odd cents that they can't make" {
+  basket: List<Item> = [item("produce", 9037), item("honey", 2500), item("dairy", 3000)]
+  wallet: List<Stack> = [
+    stack(50, "match", 100),
+    stack(20, "senior", 300),
+    stack(99, "snap", 100),
+    stack(9, "health", 500),
+  ]
+  answer = tender.split(farmers_market(), sale(basket, wallet), effort: 20_000)
+  expect (answer.forfeited(), answer.change(), answer.is_least_waste) == (0, 63, true)
+}
