@@ -25,7 +25,7 @@ data Link { payer: Size, goods: Text }
 pub data Route { payer: Size, goods: Text, amount: Cents }
 
 // `buys` has what each payer may buy, and `costs` has what the basket's goods cost, by category.
-pub fn Coverage.new(buys: [Set<Text>], costs: Map<Text, Cents>) -> Coverage {
+pub fn Coverage.new(buys: [List<Text>], costs: Map<Text, Cents>) -> Coverage {
   goods = costs.keys()
   first_goods = first_payer + buys.size
   var nodes = Map<Text, Int>()

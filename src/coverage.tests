@@ -2,10 +2,7 @@ import ./money { max_cents }
 
 // The first payer may buy produce or bread, and the second only produce. Nobody may buy soap.
 fn two_payers() -> Coverage {
-  var buys = List.filled(2, Set<Text>())
-  for goods in ["produce", "bread", "honey"] { buys[0].add(goods) }
-  buys[1].add("produce")
-
+  buys: List<List<Text>> = [["produce", "bread", "honey"], ["produce"]]
   var costs = Map<Text, Cents>()
   costs["produce"] = 500
   costs["bread"] = 400

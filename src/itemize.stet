@@ -39,7 +39,7 @@ pub fn itemize(sale: Sale, purses: Purses, choice: Choice) -> Split {
   for payer, purse in purses.all {
     for excess in funds[payer] {
       edit tender = tenders[excess.position]
-      if purse.kind.gives_change {
+      if purse.rules.gives_change {
         tender.change = excess.left
       } else {
         tender.forfeited = excess.left

@@ -1,15 +1,19 @@
-// A wallet sorted into a purse for each kind of payment, and the handfuls that can be taken out.
+// A wallet sorted into purses, and the handfuls that can be taken out.
 import ./coverage { Coverage }
-import ./market { Kind, Market, Sale }
+import ./market { Market, Sale }
 import ./money { Cents, Denomination }
 
-// `stacks` has the largest pieces first, and `step` is the greatest common divisor of their values.
-pub data Purse { kind: Kind, stacks: List<Held>, step: Int }
+// What a kind's pieces may be used for. `buys` is sorted.
+pub data Rules { buys: List<Text>, gives_change: Bool }
 
-fn Purse.new(kind: Kind, stacks: [Held]) -> Purse {
+// Kinds with the same rules share a purse, so that the search doesn't try every mix of them.
+// `stacks` has the largest pieces first, and `step` is the greatest common divisor of their values.
+pub data Purse { rules: Rules, stacks: List<Held>, step: Int }
+
+fn Purse.new(rules: Rules, stacks: [Held]) -> Purse {
   var step = 0
   for stack in stacks { step = step.gcd(stack.value) }
-  Purse { kind, stacks: stacks.sorted_by(stack => -stack.value), step }
+  Purse { rules, stacks: stacks.sorted_by(stack => -stack.value), step }
 }
 
 // A stack, and its position in the wallet.
@@ -36,14 +40,16 @@ pub fn Purses.new(market: Market, sale: Sale) -> Purses {
     stacks.get_or_insert(stack.kind, []).push(Held { position, value: stack.value, count })
   }
 
-  var all = List<Purse>()
+  var pools = Map<Rules, List<Held>>()
   for name, kind in market.kinds {
     held = stacks.get(name) else continue
-    all.push(Purse(kind, held))
+    rules = Rules { buys: kind.buys.keys().sorted(), gives_change: kind.gives_change }
+    pools.get_or_insert(rules, []).extend(held)
   }
 
-  all.sort_by(purse => (purse.kind.gives_change, purse.kind.buys.size))
-  coverage = Coverage(all.map(purse => purse.kind.buys), costs)
+  var all = pools.map((rules, held) => Purse(rules, held))
+  all.sort_by(purse => (purse.rules.gives_change, purse.rules.buys.size))
+  coverage = Coverage(all.map(purse => purse.rules.buys), costs)
   Purses { all, coverage }
 }
 

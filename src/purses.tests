@@ -1,4 +1,4 @@
-import ./samples { farmers_market, item, sale, stack }
+import ./samples { farmers_market, item, no_change, sale, stack, with_change }
 
 fn needed_totals(purses: Purses) -> List<Int> {
   var handfuls = purses.everything()
@@ -40,4 +40,13 @@ test "a no-change token is used up before a voucher that gives change" {
     sale([item("produce", 600)], [stack(1, "health", 500), stack(1, "senior", 500)]),
   )
   expect purses.spending(purses.everything()) == [500, 100]
+}
+
+test "kinds share a purse only if they buy the same goods and treat change alike" {
+  var market = farmers_market()
+  market.kinds["kids"] = no_change([1000], ["honey", "produce"])
+  market.kinds["gift"] = with_change([500], ["produce", "honey"])
+  wallet = [stack(1, "senior", 500), stack(1, "gift", 500), stack(1, "kids", 1000)]
+  purses = Purses(market, sale([item("produce", 900)], copy wallet))
+  expect purses.all.map(purse => purse.stacks.map(held => held.position)) == [[2, 0], [1]]
 }

@@ -60,7 +60,7 @@ fn Effort.spend(edit self, cost: Int) fails OutOfEffort {
 }
 
 fn Waste.plus(self, purse: Purse, excess: Int) -> Waste {
-  if purse.kind.gives_change {
+  if purse.rules.gives_change {
     Waste { ..self, change: @change + excess }
   } else {
     Waste { ..self, forfeited: @forfeited + excess }
