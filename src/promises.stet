@@ -2,8 +2,8 @@
 
 pub module
 
-import ./market { Market, Sale }
-import ./splits { Payment, Split }
+import ./market { Market, Sale, Stack }
+import ./splits { Payment, Split, Tender }
 
 pub spec fn paid_toward(payments: [Payment], item: Int) -> Int {
   payments.sum(payment => if payment.item == item { payment.amount } else { 0 })
@@ -47,6 +47,21 @@ pub spec fn keeps_change_rules(market: Market, sale: Sale, split: Split) -> Bool
     market.kinds.get(sale.wallet[at].kind) is some(kind)
       and if kind.gives_change { tender.forfeited == 0 } else { tender.change == 0 }
   }
+}
+
+// The face value of all the pieces that are handed over.
+pub spec fn handed_over(wallet: [Stack], tenders: [Tender]) -> Int {
+  stack = wallet.last() else return 0
+  tender = tenders.last() else return 0
+  handed_over(wallet[..wallet.size - 1], tenders[..tenders.size - 1]) + tender.count * stack.value
+}
+
+// All that the shopper parts with is the basket's price, the change or the forfeit.
+pub spec fn balances(sale: Sale, split: Split) -> Bool {
+  handed_over(sale.wallet, split.tenders) + split.cash.sum()
+    == sale.basket.sum(item => item.price)
+      + split.tenders.sum(tender => tender.change)
+      + split.tenders.sum(tender => tender.forfeited)
 }
 
 // Any way at all to spend the wallet: it keeps to the rules, overpays no item, and overdraws no

@@ -3,16 +3,18 @@
 pub module
 
 import ./audit
+import ./books
 import ./itemize { itemize }
 import ./market { Market, Refusal, Sale }
 import ./promises {
-  accounts_for_each_stack, are_allowed, has_lowest_cash, keeps_change_rules, pays_each_item,
+  accounts_for_each_stack, are_allowed, balances, has_lowest_cash, keeps_change_rules,
+  pays_each_item,
 }
 import ./purses { Purses }
 import ./search
 import ./splits { Split }
 
-// About a second of searching.
+// Enough to search for about a third of a second.
 pub const default_effort = 20_000_000
 
 // Says which pieces to hand over, what they pay for, and the cash that's still due.
@@ -29,9 +31,18 @@ pub fn split(market: Market, sale: Sale, effort: Size = default_effort) -> Split
 
   claim if succeeds { keeps_change_rules(market, sale, result) }
 
+  // The harms: money appears or vanishes, or a wallet of no-change pieces is turned into cash.
+  claim if succeeds { balances(sale, result) }
+  claim if succeeds and result.tenders.sum(tender => tender.change) > 0 {
+    any stack in sale.wallet {
+      market.kinds.get(stack.kind) is some(kind) and kind.gives_change
+    }
+  }
+
   market.check_sale(sale)
   purses = Purses(market, sale)
   answer = itemize(sale, purses, search.choose(purses, effort))
   if not audit.passes(market, sale, answer) { panic("a split failed its audit") }
+  proof books.books_balance(market, sale, answer)
   answer
 }
