@@ -24,6 +24,7 @@ type Search {
   purses: read Purses,
   full: List<Int>,
   target: Int,
+  can_get_change: Bool,  // False if every cent of the kinds that give change has to be spent.
   effort: Effort,
   options: List<List<Handful>> = [],
   taken: List<Int> = [],
@@ -32,14 +33,16 @@ type Search {
 }
 
 pub fn choose(purses: Purses, effort: Size) -> Choice {
-  var start = purses.everything()
-  full = totals(start)
+  everything = purses.everything()
+  full = totals(everything)
+  var start = copy everything
   purses.put_back_spares(edit start)
 
   var search = Search {
     purses,
     full,
     target: purses.coverage.covered(full),
+    can_get_change: waste_of(purses, everything).change > 0,
     effort: Effort { left: effort },
     best: totals(start),
     best_waste: waste_of(purses, start),
@@ -59,8 +62,8 @@ fn Effort.spend(edit self, cost: Int) fails OutOfEffort {
   @left -= cost
 }
 
-fn Waste.plus(self, purse: Purse, excess: Int) -> Waste {
-  if purse.rules.gives_change {
+fn Waste.plus(self, is_change: Bool, excess: Int) -> Waste {
+  if is_change {
     Waste { ..self, change: @change + excess }
   } else {
     Waste { ..self, forfeited: @forfeited + excess }
@@ -70,7 +73,7 @@ fn Waste.plus(self, purse: Purse, excess: Int) -> Waste {
 fn waste_of(purses: Purses, handfuls: [Handful]) -> Waste {
   var waste = Waste {}
   for at, spent in purses.spending(handfuls) {
-    waste = waste.plus(purses.all[at], handfuls[at].total - spent)
+    waste = waste.plus(purses.all[at].rules.gives_change, handfuls[at].total - spent)
   }
 
   waste
@@ -145,20 +148,20 @@ fn Search.visit(edit self, covered: Int, waste: Waste) fails OutOfEffort {
 fn Search.try_total(edit self, total: Int, covered: Int, room: Int, waste: Waste)
     fails OutOfEffort {
   spent = min(total, room)
-  next_waste = waste.plus(@purses.all[@taken.size], total - spent)
+  next_waste = waste.plus(@purses.all[@taken.size].rules.gives_change, total - spent)
   @taken.push(total)
   @visit(covered + spent, next_waste)
   _ = @taken.pop()
 }
 
 // The later purses only make multiples of their common step, so whole dollars have to overshoot
-// odd cents. At best that falls on the last purse, which gives change if any does.
+// odd cents. At best that comes back as change.
 fn Search.least_final_waste(self, covered: Int, waste: Waste) -> Waste {
   if @taken.size == @full.size { return waste }
   var step = 0
   for purse in @purses.all[@taken.size..] { step = step.gcd(purse.step) }
   left = @target - covered
-  waste.plus(@purses.all[@full.size - 1], left.round_up(step) - left)
+  waste.plus(@can_get_change, left.round_up(step) - left)
 }
 
 // A tie goes to whichever takes more from earlier purses.

@@ -1,5 +1,6 @@
-import ./market { Item, Stack }
-import ./samples { farmers_market, item, sale, stack }
+import random
+import ./market { Item, Market, Stack }
+import ./samples { farmers_market, item, no_change, sale, stack, with_change }
 import ./tender
 
 // How many pieces of each stack are handed over.
@@ -47,4 +48,60 @@ test "whole dollars aren't searched for the odd cents that they can't make" {
   ]
   answer = tender.split(farmers_market(), sale(basket, wallet), effort: 20_000)
   expect (answer.forfeited(), answer.change(), answer.is_least_waste) == (0, 63, true)
+}
+
+// Nine programs at one market, with what each may buy.
+fn busy_market() -> Market {
+  var market = farmers_market()
+  market.kinds["kids"] = no_change([200], ["produce"])
+  market.kinds["fmnp"] = no_change([400], ["produce"])
+  market.kinds["rx"] = no_change([500], ["produce"])
+  market.kinds["wic"] = no_change([100], ["dairy", "bread"])
+  market.kinds["credit"] = with_change([500], market.goods.keys())
+  market
+}
+
+test "the search finishes for two thousand full baskets and fat wallets" {
+  set_time_limit(120s)
+  market = busy_market()
+  goods = market.goods.keys() + ["produce", "produce"]
+  var rng = random.new(1)
+  for _ in 0..2000 {
+    var shopper = sale([], [])
+    for _ in 0..=rng.below(40) {
+      shopper.basket.push(item(goods[rng.below(goods.size)], 100 + rng.below(1100)))
+    }
+
+    for name, kind in market.kinds {
+      if rng.below(5) == 0 { continue }
+      for value in kind.denominations { shopper.wallet.push(stack(rng.below(41), name, value)) }
+    }
+
+    expect tender.split(market, shopper).is_least_waste
+  }
+}
+
+// The test above found this sale. The soap takes all of the credit, so there can be no change.
+test "odd cents are known to be forfeited when the vouchers that give change are all needed" {
+  basket: List<Item> = [
+    item("produce", 11_057),
+    item("dairy", 971),
+    item("bread", 2503),
+    item("honey", 1023),
+    item("soap", 4299),
+  ]
+  wallet: List<Stack> = [
+    stack(15, "snap", 100),
+    stack(24, "snap", 500),
+    stack(38, "match", 100),
+    stack(29, "match", 200),
+    stack(26, "senior", 300),
+    stack(22, "senior", 400),
+    stack(9, "senior", 500),
+    stack(28, "rx", 500),
+    stack(29, "wic", 100),
+    stack(8, "credit", 500),
+  ]
+  answer = tender.split(busy_market(), sale(basket, wallet))
+  expect (answer.cash_due(), answer.forfeited(), answer.is_least_waste) == (299, 46, true)
 }
