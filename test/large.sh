@@ -1,0 +1,37 @@
+#!/bin/sh
+# Runs the built program, $PROGRAM, on sales far beyond any real one.
+set -eu
+
+expect_line() {
+  tr -s ' ' < out | grep -qxF -- "$1" || { echo "expected '$1', but got: $(tail out)"; exit 1; }
+}
+
+# The largest basket, as 200,000 items, and 50,000 stacks that fall $5,000,000 short of its bread.
+cat > rules <<'END'
+goods produce bread
+kind match no-change 2 buys produce
+kind snap no-change 1 buys produce bread
+END
+awk 'BEGIN {
+  for (i = 0; i < 100000; i++) print "item 200 produce\nitem 200 bread"
+  for (i = 0; i < 25000; i++) print "hold 600 snap 1\nhold 500 match 2"
+}' > sale
+"$PROGRAM" rules sale > out
+expect_line 'Basket $40,000,000.00'
+expect_line 'Forfeited $0.00'
+expect_line 'Cash due $5,000,000.00'
+
+# Sixty unrelated denominations and a price with an odd cent: too many totals to try, and none fits.
+awk 'BEGIN {
+  printf "goods produce\nkind odd no-change" > "rules"
+  print "item 3000000.01 produce"
+  for (i = 1; i <= 60; i++) {
+    value = (i * i * i * 7919) % 400000 + 1
+    printf " %d", value > "rules"
+    print "hold 1 odd", value
+  }
+  print " buys produce" > "rules"
+}' > sale
+"$PROGRAM" rules sale > out
+expect_line 'Cash due $0.00'
+grep -q 'other pieces might forfeit less' out
