@@ -20,3 +20,15 @@
 6. I never hand over a piece that I could have kept without paying more cash.
 7. Of the ways to pay the least cash, I get the one that forfeits least, or I'm told that it may not
    be.
+
+## Other rules
+- A piece can pay for several items, and an item can be shared among pieces and cash.
+- Within a category, vouchers and tokens pay for the earlier items, and cash falls on the later ones.
+- Of two kinds that buy equally many goods, a tie goes to the one that the rules list first. Kinds
+  with the same goods and the same rule on change count as one kind in every tie-break.
+- An empty basket, an empty wallet, a free item and a count of 0 are all accepted. A negative price
+  or a fraction of a cent is refused.
+- Two `hold` lines for the same piece add up, and stay apart on the receipt.
+- Names are matched exactly, case included. Goods have to be listed before a kind that buys them, and
+  a kind can only be listed once.
+- A line that begins with # is a comment. An item with no name is called by its category.
