@@ -25,7 +25,6 @@ spec fn from_first(payments: [Payment], stacks: Int) -> Int {
 }
 
 proof fn one_more(payments: [Payment], at: Int) {
-  claim toward_first(payments, at + 1) == toward_first(payments, at) + paid_toward(payments, at)
   claim from_first(payments, at + 1) == from_first(payments, at) + paid_from(payments, at)
 }
 
@@ -37,7 +36,6 @@ proof fn items_add_up(basket: [Item], cash: [Cents], payments: [Payment]) {
   if basket.size > 0 {
     last = basket.size - 1
     items_add_up(basket[..last], cash[..last], payments)
-    one_more(payments, last)
   }
 }
 

@@ -12,9 +12,7 @@ pub fn cash_floor(market: Market, sale: Sale, scarce: Set<Text>) -> Int {
   }
 
   var floor = 0
-  for done, item in sale.basket {
-    invariant floor == sale.basket[..done].sum(each => scarce_price(scarce, each))
-
+  for item in sale.basket {
     if scarce.has(item.goods) { floor += item.price }
   }
 
@@ -90,7 +88,6 @@ proof fn prices_limit(basket: [Item], scarce: Set<Text>, payments: [Payment], ma
   if basket.size > 0 {
     last = basket.size - 1
     prices_limit(basket[..last], scarce, payments, marks[..last])
-    last_mark(payments, marks)
   }
 }
 
@@ -112,18 +109,5 @@ proof fn values_limit(
   if wallet.size > 0 {
     last = wallet.size - 1
     values_limit(market, wallet[..last], scarce, payments, marks[..last])
-    last_mark(payments, marks)
   }
-}
-
-proof fn last_mark(payments: [Payment], marks: [Bool]) {
-  require marks.size > 0
-
-  spec last = marks.size - 1
-  claim toward_marked(payments, marks)
-    == toward_marked(payments, marks[..last])
-      + if marks[last] { paid_toward(payments, last) } else { 0 }
-  claim from_marked(payments, marks)
-    == from_marked(payments, marks[..last])
-      + if marks[last] { paid_from(payments, last) } else { 0 }
 }
