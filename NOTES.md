@@ -25,7 +25,10 @@
 - A piece can pay for several items, and an item can be shared among pieces and cash.
 - Within a category, vouchers and tokens pay for the earlier items, and cash falls on the later ones.
 - Of two kinds that buy equally many goods, a tie goes to the one that the rules list first. Kinds
-  with the same goods and the same rule on change count as one kind in every tie-break.
+  with the same goods and the same rule on change count as one kind in every tie-break, which is
+  listed where the first of them is, whichever of them the shopper holds.
+- A tie goes to a kind by handing over more of its face value. Of the kinds that are handed over, the
+  one that wins ties pays all that it can, so the change or forfeit falls on the others.
 - An empty basket, an empty wallet, a free item and a count of 0 are all accepted. A negative price
   or a fraction of a cent is refused.
 - Two `hold` lines for the same piece add up, and stay apart on the receipt.

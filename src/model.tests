@@ -6,10 +6,20 @@ import ./tender
 
 const goods_names: List<Text> = ["0", "1", "2"]
 
-// The lower the better, with the fields in order of importance.
-data Outcome { cash: Int, forfeited: Int, change: Int }
+// The lower the better, with the fields in order of importance. The arrays are indexed by `rank`.
+data Outcome {
+  cash: Int = 0,
+  forfeited: Int = 0,
+  change: Int = 0,
+  minus_handed: [Int; 4] = [0; 4],  // Negated, since more from an earlier kind is better.
+  minus_spent: [Int; 4] = [0; 4],
+  pieces: [Int; 4] = [0; 4],
+}
 
 Outcome is Ordered
+
+// The best outcome for each combination of what's still owed on the three goods.
+type Ways = Map<(Int, Int, Int), Outcome>
 
 fn draw_market(edit rng: random.Rng) -> Market {
   var market = Market { goods: Set.of(goods_names), kinds: Map() }
@@ -40,42 +50,56 @@ fn draw_sale(edit rng: random.Rng, market: Market) -> Sale {
   sale
 }
 
-// Takes the pieces one at a time. Each is kept, or pays any amounts toward goods that it may buy.
-// `ways` has the least (forfeited, change) for each combination of what's still owed.
-fn best_outcome(market: Market, sale: Sale) -> Outcome {
-  owed = goods_names.map(goods => sale.basket.filter(item => item.goods == goods).sum(i => i.price))
-  var ways = Map<(Int, Int, Int), (Int, Int)>()
-  ways[(owed[0], owed[1], owed[2])] = (0, 0)
-  for stack in sale.wallet {
-    kind = market.kinds.get(stack.kind) else panic("the sale was drawn from the market")
-    for _ in 0..stack.count { ways = after_piece(ways, kind, stack.value) }
-  }
+// How many kinds a tie would sooner go to. Kinds with the same rules are one kind, which is listed
+// where the first of them is.
+fn rank(market: Market, name: Str) -> Int {
+  kinds = market.kinds.values()
+  keys = kinds.map(kind => {
+    listed = kinds.find_where(it => it.buys == kind.buys and it.gives_change == kind.gives_change)
+    (kind.gives_change, kind.buys.size, listed else panic("a kind has its own rules"))
+  })
 
-  outcomes =
-    ways.map(((a, b, c), (forfeited, change)) => Outcome { cash: a + b + c, forfeited, change })
-  outcomes.min() else panic("keeping every piece is a way")
+  at = market.kinds.keys().find(name) else panic("the sale was drawn from the market")
+  keys.count(key => key < keys[at])
 }
 
-fn after_piece(
-  ways: Map<(Int, Int, Int), (Int, Int)>,
-  kind: Kind,
-  value: Int,
-) -> Map<(Int, Int, Int), (Int, Int)> {
+// Takes the pieces one at a time. Each is kept, or pays any amounts toward goods that it may buy.
+fn best_outcome(market: Market, sale: Sale) -> Outcome {
+  owed = goods_names.map(goods => sale.basket.filter(item => item.goods == goods).sum(i => i.price))
+  var ways: Ways = Map()
+  ways[(owed[0], owed[1], owed[2])] = Outcome { cash: owed.sum() }
+  for stack in sale.wallet {
+    kind = market.kinds.get(stack.kind) else panic("the sale was drawn from the market")
+    for _ in 0..stack.count {
+      ways = after_piece(ways, kind, rank(market, stack.kind), stack.value)
+    }
+  }
+
+  ways.values().min() else panic("keeping every piece is a way")
+}
+
+fn after_piece(ways: Ways, kind: Kind, place: Int, value: Int) -> Ways {
   most = goods_names.map(goods => if kind.buys.has(goods) { value } else { 0 })
   var next = copy ways
-  for (a, b, c), (forfeited, change) in ways {
+  for (a, b, c), before in ways {
     for to_a in 0..=min(a, most[0]) {
       for to_b in 0..=min(min(b, most[1]), value - to_a) {
         for to_c in 0..=min(min(c, most[2]), value - to_a - to_b) {
-          excess = value - to_a - to_b - to_c
-          waste = if kind.gives_change {
-            (forfeited, change + excess)
+          spent = to_a + to_b + to_c
+          var after = before
+          after.cash -= spent
+          if kind.gives_change {
+            after.change += value - spent
           } else {
-            (forfeited + excess, change)
+            after.forfeited += value - spent
           }
 
-          edit known = next.get_or_insert((a - to_a, b - to_b, c - to_c), waste)
-          if waste < known { known = waste }
+          after.minus_handed[place] -= value
+          after.minus_spent[place] -= spent
+          after.pieces[place] += 1
+
+          edit known = next.get_or_insert((a - to_a, b - to_b, c - to_c), after)
+          if after < known { known = after }
         }
       }
     }
@@ -84,8 +108,21 @@ fn after_piece(
   next
 }
 
-fn outcome_of(split: Split) -> Outcome {
-  Outcome { cash: split.cash_due(), forfeited: split.forfeited(), change: split.change() }
+fn outcome_of(market: Market, sale: Sale, split: Split) -> Outcome {
+  var outcome = Outcome {
+    cash: split.cash_due(),
+    forfeited: split.forfeited(),
+    change: split.change(),
+  }
+
+  for at, stack in sale.wallet {
+    place = rank(market, stack.kind)
+    outcome.minus_handed[place] -= split.tenders[at].count * stack.value
+    outcome.minus_spent[place] -= split.payments.filter(it => it.stack == at).sum(it => it.amount)
+    outcome.pieces[place] += split.tenders[at].count
+  }
+
+  outcome
 }
 
 // With only the pieces that were handed over, less any one of them, the shopper would pay more.
@@ -107,18 +144,19 @@ fn expect_as_model(seed: u64) {
   best = best_outcome(market, sale)
 
   split = tender.split(market, sale)
-  expect outcome_of(split) == best and split.is_least_waste
+  expect outcome_of(market, sale, split) == best and split.is_least_waste
   expect_no_spare_piece(market, sale, split)
 
   hurried = tender.split(market, sale, effort: rng.below(2000))
   expect hurried.cash_due() == best.cash
-  if hurried.is_least_waste { expect outcome_of(hurried) == best }
+  if hurried.is_least_waste {
+    expect (hurried.forfeited(), hurried.change()) == (best.forfeited, best.change)
+  }
+
   expect_no_spare_piece(market, sale, hurried)
 }
 
-test "any small sale has the least cash, then forfeit, then change, and no spare piece" (
-  seed: u64,
-) {
+test "any small sale has the least cash, wins every tie-break, and has no spare piece" (seed: u64) {
   expect_as_model(seed)
 }
 

@@ -40,13 +40,15 @@ pub fn Purses.new(market: Market, sale: Sale) -> Purses {
     stacks.get_or_insert(stack.kind, []).push(Held { position, value: stack.value, count })
   }
 
+  // A pool's place in a tie is that of its first kind, even if the shopper holds none of that kind.
   var pools = Map<Rules, List<Held>>()
   for name, kind in market.kinds {
-    held = stacks.get(name) else continue
     rules = Rules { buys: kind.buys.keys().sorted(), gives_change: kind.gives_change }
-    pools.get_or_insert(rules, []).extend(held)
+    edit pool = pools.get_or_insert(rules, [])
+    if stacks.get(name) is some(held) { pool.extend(held) }
   }
 
+  pools.retain((_, held) => not held.is_empty())
   var all = pools.map((rules, held) => Purse(rules, held))
   all.sort_by(purse => (purse.rules.gives_change, purse.rules.buys.size))
   coverage = Coverage(all.map(purse => purse.rules.buys), costs)

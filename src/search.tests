@@ -32,6 +32,19 @@ test "ties go to the least change, then to the most restricted kind, then to the
   expect counts(produce, [stack(9, "match", 100), stack(9, "match", 200)]) == [1, 2]
 }
 
+test "of two kinds that buy equally many goods, a tie goes to the one that's listed first" {
+  var market = farmers_market()
+  market.kinds["wic"] = no_change([500], ["produce", "dairy"])
+  market.kinds["fmnp"] = no_change([500], ["produce", "honey"])
+
+  // The rules of fmnp are those of senior, so it counts as listed first, with no senior piece held.
+  earlier = stack(1, each("senior", "fmnp"), 500)
+  later = stack(1, "wic", 500)
+  basket: List<Item> = [item("produce", 500)]
+  expect tender.split(market, sale(basket, [earlier, later])).tenders[0].count == 1
+  expect tender.split(market, sale(basket, [later, earlier])).tenders[1].count == 1
+}
+
 test "with no effort the cash is still lowest, and the answer says that it may be wasteful" {
   shopper = sale([item("honey", 800)], [stack(1, "senior", 500), stack(3, "senior", 300)])
   answer = tender.split(farmers_market(), shopper, effort: 0)
