@@ -3,14 +3,15 @@
 import ./floor { cash_floor }
 import ./market { Market, Sale }
 import ./promises {
-  accounts_for_each_stack, are_allowed, has_lowest_cash, keeps_change_rules, paid_from, paid_toward,
-  pays_each_item,
+  accounts_for_each_stack, are_allowed, are_in_order, has_lowest_cash, keeps_change_rules,
+  paid_from, paid_toward, pays_each_item,
 }
 import ./splits { Payment, Split }
 
 pub fn passes(market: Market, sale: Sale, split: Split) -> Bool {
   claim if result { has_lowest_cash(market, sale, split) }
   claim if result { are_allowed(market, sale, split.payments) }
+  claim if result { are_in_order(split.payments) }
   claim if result {
     pays_each_item(sale, split) and accounts_for_each_stack(sale, split)
   }
@@ -18,6 +19,7 @@ pub fn passes(market: Market, sale: Sale, split: Split) -> Bool {
   claim if result { keeps_change_rules(market, sale, split) }
 
   check_payments(market, sale, split.payments)
+    and check_order(split.payments)
     and check_items(sale, split)
     and check_stacks(sale, split)
     and check_change(market, sale, split)
@@ -32,6 +34,21 @@ fn check_payments(market: Market, sale: Sale, payments: [Payment]) -> Bool {
       and payment.item < sale.basket.size
       and market.may_buy(sale.wallet[payment.stack].kind, sale.basket[payment.item].goods)
   })
+}
+
+fn check_order(payments: [Payment]) -> Bool {
+  claim result == are_in_order(payments)
+
+  for at, payment in payments {
+    invariant are_in_order(payments[..at])
+
+    if payment.amount == 0 { return false }
+    if at == 0 { continue }
+    previous = payments[at - 1]
+    if (previous.stack, previous.item) >= (payment.stack, payment.item) { return false }
+  }
+
+  true
 }
 
 fn check_items(sale: Sale, split: Split) -> Bool {

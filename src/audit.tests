@@ -57,6 +57,18 @@ test "a voucher can't be cashed in" {
   expect not passes_after(split => split.tenders[1] = Tender { count: 2, change: 600 })
 }
 
+test "payments can't be out of order, repeated or for nothing, though they add up" {
+  expect not passes_after(split => split.payments.reverse())
+  expect not passes_after(split => {
+    split.payments[0].amount = 100
+    split.payments.insert(1, Payment { stack: 0, item: 0, amount: 50 })
+  })
+
+  expect not passes_after(split => {
+    split.payments.insert(1, Payment { stack: 1, item: 0, amount: 0 })
+  })
+}
+
 test "a split that adds up fails if less cash would do, whichever goods it calls scarce" {
   is_produce_scarce = each(false, true)
   is_dairy_scarce = each(false, true)

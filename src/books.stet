@@ -2,8 +2,8 @@
 import ./market { Item, Market, Sale, Stack }
 import ./money { Cents }
 import ./promises {
-  accounts_for_each_stack, are_allowed, balances, handed_over, paid_from, paid_toward,
-  pays_each_item,
+  accounts_for_each_stack, are_allowed, are_in_order, balances, handed_over, paid_from, paid_toward,
+  pays_each_item, pays_from_each_tender,
 }
 import ./splits { Payment, Split, Tender }
 
@@ -14,6 +14,24 @@ pub proof fn books_balance(market: Market, sale: Sale, split: Split) {
 
   items_add_up(sale.basket, split.cash, split.payments)
   stacks_add_up(sale.wallet, split.tenders, split.payments)
+}
+
+// A stack's excess is less than one piece, so it pays something exactly when any is handed over.
+pub proof fn each_tender_pays(sale: Sale, split: Split) {
+  require are_in_order(split.payments), accounts_for_each_stack(sale, split)
+  claim pays_from_each_tender(split)
+
+  prove every at in 0..split.tenders.size {
+    (paid_from(split.payments, at) > 0) == any payment in split.payments { payment.stack == at }
+  } by {
+    pays_something(split.payments, at)
+  }
+}
+
+proof fn pays_something(payments: [Payment], stack: Int) {
+  require every payment in payments { payment.amount > 0 }
+  claim paid_from(payments, stack) >= 0
+  claim (paid_from(payments, stack) > 0) == any payment in payments { payment.stack == stack }
 }
 
 spec fn toward_first(payments: [Payment], items: Int) -> Int {

@@ -23,6 +23,24 @@ pub spec fn are_allowed(market: Market, sale: Sale, payments: [Payment]) -> Bool
   }
 }
 
+// The payments are in the order of the stacks, and then of the items. None is for nothing, and no
+// stack pays toward an item twice. A receipt relies on this to list each stack once.
+pub spec fn are_in_order(payments: [Payment]) -> Bool {
+  every at, payment in payments {
+    payment.amount > 0 and every earlier in payments[..at] {
+      earlier.stack < payment.stack
+        or (earlier.stack == payment.stack and earlier.item < payment.item)
+    }
+  }
+}
+
+// A receipt finds the stacks by their payments, so it would leave out one that paid for nothing.
+pub spec fn pays_from_each_tender(split: Split) -> Bool {
+  every at, tender in split.tenders {
+    (tender.count > 0) == any payment in split.payments { payment.stack == at }
+  }
+}
+
 // Each item's payments and cash come to exactly its price.
 pub spec fn pays_each_item(sale: Sale, split: Split) -> Bool {
   split.cash.size == sale.basket.size and every at, item in sale.basket {

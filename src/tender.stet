@@ -7,8 +7,8 @@ import ./books
 import ./itemize { itemize }
 import ./market { Market, Refusal, Sale }
 import ./promises {
-  accounts_for_each_stack, are_allowed, balances, has_lowest_cash, keeps_change_rules,
-  pays_each_item,
+  accounts_for_each_stack, are_allowed, are_in_order, balances, has_lowest_cash, keeps_change_rules,
+  pays_each_item, pays_from_each_tender,
 }
 import ./purses { Purses }
 import ./search
@@ -25,6 +25,10 @@ pub fn split(market: Market, sale: Sale, effort: Size = default_effort) -> Split
   claim succeeds == market.accepts(sale)
   claim if succeeds { has_lowest_cash(market, sale, result) }
   claim if succeeds { are_allowed(market, sale, result.payments) }
+  claim if succeeds {
+    are_in_order(result.payments) and pays_from_each_tender(result)
+  }
+
   claim if succeeds {
     pays_each_item(sale, result) and accounts_for_each_stack(sale, result)
   }
@@ -44,5 +48,6 @@ pub fn split(market: Market, sale: Sale, effort: Size = default_effort) -> Split
   answer = itemize(sale, purses, search.choose(purses, effort))
   if not audit.passes(market, sale, answer) { panic("a split failed its audit") }
   proof books.books_balance(market, sale, answer)
+  proof books.each_tender_pays(sale, answer)
   answer
 }
