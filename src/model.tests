@@ -1,10 +1,9 @@
 // Compares `split` with a model that tries every way to spend every piece, on small sales.
 import random
-import ./market { Item, Kind, Market, Sale, Stack }
+import ./draws { draw_market, draw_sale, goods_names }
+import ./market { Kind, Market, Sale }
 import ./splits { Split }
 import ./tender
-
-const goods_names: List<Text> = ["0", "1", "2"]
 
 // The lower the better, with the fields in order of importance. The arrays are indexed by `rank`.
 data Outcome {
@@ -20,35 +19,6 @@ Outcome is Ordered
 
 // The best outcome for each combination of what's still owed on the three goods.
 type Ways = Map<(Int, Int, Int), Outcome>
-
-fn draw_market(edit rng: random.Rng) -> Market {
-  var market = Market { goods: Set.of(goods_names), kinds: Map() }
-  for number in 0..1 + rng.below(4) {
-    var kind = Kind { denominations: Set(), buys: Set(), gives_change: rng.below(3) == 0 }
-    for value in 1..=6 { kind.denominations.add(value) }
-    for goods in goods_names {
-      if rng.below(5) < 3 { kind.buys.add(goods) }
-    }
-
-    market.kinds["{number}"] = kind
-  }
-
-  market
-}
-
-fn draw_sale(edit rng: random.Rng, market: Market) -> Sale {
-  var sale = Sale { basket: [], wallet: [] }
-  for _ in 0..rng.below(6) {
-    sale.basket.push(Item { name: "", goods: "{rng.below(3)}", price: rng.below(8) })
-  }
-
-  for _ in 0..rng.below(7) {
-    kind = "{rng.below(market.kinds.size)}"
-    sale.wallet.push(Stack { kind, value: 1 + rng.below(6), count: rng.below(4) })
-  }
-
-  sale
-}
 
 // How many kinds a tie would sooner go to. Kinds with the same rules are one kind, which is listed
 // where the first of them is.

@@ -1,3 +1,5 @@
+import random
+import ./draws { draw_market, draw_sale, draw_unit }
 import ./samples { farmers_market, item, sale, stack }
 import ./tender
 
@@ -24,4 +26,118 @@ test "a receipt says when the search was cut short" {
   shopper = sale([item("honey", 800)], [stack(1, "senior", 500), stack(3, "senior", 300)])
   hurried = tender.split(farmers_market(), shopper, effort: 0)
   expect receipt(shopper, hurried).ends_with("$0.00\n\n{cut_short_note}")
+}
+
+// A printed line, as the cashier reads it.
+data Line { label: Text, cents: Int }
+
+// Reads only the form $1,204.50, and shares nothing with the code that writes it.
+fn read_cents(amount: Str) -> Int {
+  (whole, some(fraction)) = amount.trim_prefix("$").cut('.') else panic("an amount has a point")
+  groups = whole.split(',').list()
+  expect amount.starts_with("$") and fraction.size == 2
+  expect 1 <= groups[0].size <= 3 and groups[1..].all(group => group.size == 3)
+  "{groups.join("")}{fraction}".to_int() else panic("the rest of an amount is digits")
+}
+
+fn read_line(text: Str) -> Line {
+  (label, some(amount)) = text.cut_last(' ') else panic("a line ends with an amount")
+  Line { label: label.trim_end(), cents: read_cents(amount) }
+}
+
+fn read_paragraphs(text: Str) -> List<List<Line>> {
+  text.split_text("\n\n").map(paragraph => paragraph.lines().map(line => read_line(line)))
+}
+
+fn total_of(lines: [Line], label_start: Str) -> Int {
+  lines.filter(line => line.label.starts_with(label_start)).sum(line => line.cents)
+}
+
+// What a shopper could check with the receipt and the price tags, and no sight of the split.
+fn expect_to_add_up(shopper: Sale, paragraphs: [List<Line>]) {
+  body = paragraphs[..paragraphs.size - 1]
+  for lines in body {
+    expect lines[0].cents == lines[1..].sum(line => line.cents)
+    if lines[0].label.words().list() is ["Hand", "over", count, "x", value, _] {
+      expect lines[0].cents == (count.to_int() else panic("a count is digits")) * read_cents(value)
+    }
+  }
+
+  lines = body.flat_map(it => it)
+  for bought in shopper.basket {
+    expect total_of(lines, "  for {bought.name}") == bought.price
+  }
+
+  [basket, paid, forfeited, change, cash] = paragraphs[body.size] else panic("it has five totals")
+  expect basket.cents == total_of(lines, "  for ")
+  expect forfeited.cents == total_of(lines, "  forfeited")
+  expect change.cents == total_of(lines, "  change")
+  expect cash.cents == total_of(lines, "Pay in cash")
+  expect paid.cents + cash.cents == basket.cents
+  expect paid.cents + forfeited.cents + change.cents == total_of(lines, "Hand over")
+}
+
+// What the receipt should say. This looks each amount up, so it needs no order of the payments.
+fn expected_paragraphs(shopper: Sale, split: Split) -> List<List<Line>> {
+  var body = List<List<Line>>()
+  for at, held in shopper.wallet {
+    handed = split.tenders[at]
+    label = "Hand over {handed.count} x {dollars(held.value)} {held.kind}"
+    var lines: List<Line> = [Line { label, cents: handed.count * held.value }]
+    for position, bought in shopper.basket {
+      payments = split.payments.filter(it => it.stack == at and it.item == position)
+      lines.push(Line { label: "  for {bought.name}", cents: payments.sum(it => it.amount) })
+    }
+
+    lines.push(Line { label: "  change", cents: handed.change })
+    lines.push(Line { label: "  forfeited", cents: handed.forfeited })
+    body.push(lines)
+  }
+
+  var cash: List<Line> = [Line { label: "Pay in cash", cents: split.cash.sum() }]
+  for at, bought in shopper.basket {
+    cash.push(Line { label: "  for {bought.name}", cents: split.cash[at] })
+  }
+
+  body.push(cash)
+  for edit lines in body { lines.retain(line => line.cents != 0) }
+  body.retain(lines => not lines.is_empty())
+  body.push([
+    Line { label: "Basket", cents: shopper.basket.sum(it => it.price) },
+    Line { label: "Paid by vouchers and tokens", cents: split.payments.sum(it => it.amount) },
+    Line { label: "Forfeited", cents: split.tenders.sum(it => it.forfeited) },
+    Line { label: "Change to give back", cents: split.tenders.sum(it => it.change) },
+    Line { label: "Cash due", cents: split.cash.sum() },
+  ])
+  body
+}
+
+fn expect_true_receipt(seed: u64) {
+  var rng = random.new(seed)
+  unit = draw_unit(edit rng)
+  market = draw_market(edit rng, unit)
+  shopper = draw_sale(edit rng, market, unit)
+  split = tender.split(market, shopper, effort: rng.below(4000))
+
+  text = receipt(shopper, split)
+  expect text.ends_with(cut_short_note) == not split.is_least_waste
+  paragraphs = read_paragraphs(text.trim_suffix("\n{cut_short_note}"))
+  expect_to_add_up(shopper, paragraphs)
+  expect paragraphs == expected_paragraphs(shopper, split)
+}
+
+test "the printed lines of any small sale add up, and agree with its split" (seed: u64) {
+  expect_true_receipt(seed)
+}
+
+test "so do those of these three thousand" {
+  set_time_limit(120s)
+  for seed in 0..3000 { expect_true_receipt(u64(seed)) }
+}
+
+test "two stacks of the same piece add up, and stay apart" {
+  shopper = sale([item("produce", 550)], [stack(2, "match", 200), stack(1, "match", 200)])
+  paragraphs = read_paragraphs(receipt(shopper, tender.split(farmers_market(), shopper)))
+  expect paragraphs.map(lines => lines[0].label)
+    == ["Hand over 2 x $2.00 match", "Hand over 1 x $2.00 match", "Basket"]
 }

@@ -1,0 +1,45 @@
+// Small random markets and sales, in which kinds often overlap and tie, for the other tests.
+import random
+import ./market { Item, Kind, Market, Sale, Stack }
+import ./money { max_cents }
+
+pub const goods_names: List<Text> = ["0", "1", "2"]
+
+// Every amount is a few of some unit. A basket has at most 35 of them, so this is the largest.
+pub const max_unit = max_cents / 35
+
+// A unit of any number of digits.
+pub fn draw_unit(edit rng: random.Rng) -> Int {
+  1 + rng.below(min(Int(10).pow(rng.below(10)), max_unit))
+}
+
+pub fn draw_market(edit rng: random.Rng, unit: Int = 1) -> Market {
+  var market = Market { goods: Set.of(goods_names), kinds: Map() }
+  for number in 0..1 + rng.below(4) {
+    var kind = Kind { denominations: Set(), buys: Set(), gives_change: rng.below(3) == 0 }
+    for value in 1..=6 { kind.denominations.add(value * unit) }
+    for goods in goods_names {
+      if rng.below(5) < 3 { kind.buys.add(goods) }
+    }
+
+    market.kinds["{number}"] = kind
+  }
+
+  market
+}
+
+// No two items have the same name.
+pub fn draw_sale(edit rng: random.Rng, market: Market, unit: Int = 1) -> Sale {
+  var sale = Sale { basket: [], wallet: [] }
+  for number in 0..rng.below(6) {
+    name = "item {number}"
+    sale.basket.push(Item { name, goods: "{rng.below(3)}", price: rng.below(8) * unit })
+  }
+
+  for _ in 0..rng.below(7) {
+    kind = "{rng.below(market.kinds.size)}"
+    sale.wallet.push(Stack { kind, value: (1 + rng.below(6)) * unit, count: rng.below(4) })
+  }
+
+  sale
+}
