@@ -55,3 +55,20 @@ test "a mistake in a sale is reported with its line" {
   expect sale_mistake("hold 1.5 match 2") == `"1.5" isn't a number of pieces`
   expect sale_mistake(each("item 1", "hold 1 match", "hold 1 match 2 2")).starts_with("expected")
 }
+
+test "names are matched with their case" {
+  expect market_mistake("kind Match no-change 5 buys dairy") == "accepted"
+  expect market_mistake("kind a no-change 5 buys Dairy") == `the market has no goods called "Dairy"`
+  expect sale_mistake("item 1 Soap") == `the market has no goods called "Soap"`
+  expect sale_mistake("hold 1 Match 2") == `the market has no kind of payment called "Match"`
+}
+
+test "goods have to be listed before a kind that buys them" {
+  expect market_mistake("kind a no-change 5 buys honey\ngoods honey")
+    == `the market has no goods called "honey"`
+}
+
+test "two hold lines for the same piece stay apart, and a count can be 0" {
+  expect read_sale(farmers_market(), "hold 2 match 1\nhold 0 match 1\nhold 2 match 1").wallet
+    == [stack(2, "match", 100), stack(0, "match", 100), stack(2, "match", 100)]
+}

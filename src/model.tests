@@ -1,6 +1,6 @@
 // Compares `split` with a model that tries every way to spend every piece, on small sales.
 import random
-import ./draws { draw_market, draw_sale, goods_names }
+import ./draws { draw_market, draw_sale, goods_names, max_unit }
 import ./market { Kind, Market, Sale }
 import ./splits { Split }
 import ./tender
@@ -133,4 +133,21 @@ test "any small sale has the least cash, wins every tie-break, and has no spare 
 test "so do these five thousand" {
   set_time_limit(120s)
   for seed in 0..5000 { expect_as_model(u64(seed)) }
+}
+
+// The counts and the totals, in units, for the sale that this seed draws.
+fn answer_in(unit: Int, seed: Int) -> List<Int> {
+  var rng = random.new(u64(seed))
+  market = draw_market(edit rng, unit)
+  split = tender.split(market, draw_sale(edit rng, market, unit))
+  totals = [split.cash_due(), split.forfeited(), split.change()]
+  expect split.is_least_waste and totals.all(total => total % unit == 0)
+  split.tenders.map(each => Int(each.count)) + totals.map(total => total / unit)
+}
+
+// The model can only afford a few cents, and the flows are near their 32 bits at `max_unit`.
+test "the same pieces are handed over if every amount is far larger" {
+  set_time_limit(120s)
+  unit = each(25, max_unit)
+  for seed in 0..2000 { expect answer_in(unit, seed) == answer_in(1, seed) }
 }
