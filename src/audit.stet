@@ -2,10 +2,12 @@
 // so the promises hold whatever that code does.
 import ./floor { cash_floor }
 import ./market { Market, Sale }
+import ./needs { check_needs }
 import ./promises {
-  accounts_for_each_stack, are_allowed, are_in_order, has_lowest_cash, keeps_change_rules,
-  paid_from, paid_toward, pays_each_item,
+  needs_every_piece, accounts_for_each_stack, are_allowed, are_in_order, has_lowest_cash,
+  keeps_change_rules, paid_from, paid_toward, pays_each_item,
 }
+import ./spares
 import ./splits { Payment, Split }
 
 pub fn passes(market: Market, sale: Sale, split: Split) -> Bool {
@@ -17,6 +19,9 @@ pub fn passes(market: Market, sale: Sale, split: Split) -> Bool {
   }
 
   claim if result { keeps_change_rules(market, sale, split) }
+  claim if result { needs_every_piece(market, sale, split) } by {
+    spares.none_is_spare(market, sale, split)
+  }
 
   check_payments(market, sale, split.payments)
     and check_order(split.payments)
@@ -24,6 +29,7 @@ pub fn passes(market: Market, sale: Sale, split: Split) -> Bool {
     and check_stacks(sale, split)
     and check_change(market, sale, split)
     and split.cash_due() == cash_floor(market, sale, split.scarce_goods)
+    and check_needs(market, sale, split)
 }
 
 fn check_payments(market: Market, sale: Sale, payments: [Payment]) -> Bool {

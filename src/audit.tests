@@ -1,10 +1,11 @@
+import ./market { Stack }
 import ./samples { farmers_market, item, sale, stack }
-import ./splits { Tender }
+import ./splits { Need, Tender }
+
+fn goods(names: List<Text>) -> Set<Text> { Set.of(names) }
 
 // A $2 token pays for $1.50 of produce, a $5 voucher for $4 of dairy, and cash for $3 of soap.
 fn right_split() -> Split {
-  var scarce_goods = Set<Text>()
-  scarce_goods.add("soap")
   Split {
     tenders: [Tender { count: 1, forfeited: 50 }, Tender { count: 1, change: 100 }],
     payments: [
@@ -12,7 +13,8 @@ fn right_split() -> Split {
       Payment { stack: 1, item: 1, amount: 400 },
     ],
     cash: [0, 0, 300],
-    scarce_goods,
+    scarce_goods: goods(["soap"]),
+    needs: [Need { goods: goods(["produce", "dairy", "soap"]), stacks: [0, 1] }],
     is_least_waste: true,
   }
 }
@@ -79,4 +81,44 @@ test "a split that adds up fails if less cash would do, whichever goods it calls
     if is_produce_scarce { split.scarce_goods.add("produce") }
     if is_dairy_scarce { split.scarce_goods.add("dairy") }
   })
+}
+
+// Whether the audit passes these tenders and payments for $3 of produce, with any goods at all as
+// the reason that the pieces are needed.
+fn can_pass(wallet: List<Stack>, tenders: List<Tender>, payments: List<Payment>) -> Bool {
+  shopper = sale([item("produce", 300)], wallet)
+  names = farmers_market().goods.keys()
+  var split = Split { ..right_split(), tenders, payments, cash: [0], needs: [] }
+  var has_passed = passes(farmers_market(), shopper, split)
+  for subset in 0..1 << names.size {
+    var need = Need { goods: Set(), stacks: payments.map(payment => payment.stack) }
+    for at, name in names {
+      if ((subset >> at) & 1) == 1 { need.goods.add(name) }
+    }
+
+    split.needs = [need]
+    if passes(farmers_market(), shopper, split) { has_passed = true }
+  }
+
+  has_passed
+}
+
+fn pays(stack: Size, amount: Int) -> Payment { Payment { stack, item: 0, amount } }
+
+test "a token can't go in beside a voucher, to come back in its change" {
+  wallet: List<Stack> = [stack(1, "match", 200), stack(1, "health", 500)]
+  expect can_pass(wallet, [Tender {}, Tender { count: 1, change: 200 }], [pays(1, 300)])
+  expect not can_pass(
+    wallet,
+    [Tender { count: 1 }, Tender { count: 1, change: 400 }],
+    [pays(0, 200), pays(1, 100)],
+  )
+}
+
+test "several vouchers can't each pay a little, and give the rest back" {
+  expect not can_pass(
+    List.filled(3, stack(1, "health", 500)),
+    [499, 499, 202].map(change => Tender { count: 1, change }),
+    [pays(0, 1), pays(1, 1), pays(2, 298)],
+  )
 }

@@ -28,11 +28,11 @@ pub fn cash_floor(market: Market, sale: Sale, scarce: Set<Text>) -> Int {
   floor
 }
 
-spec fn scarce_price(scarce: Set<Text>, item: Item) -> Int {
+pub spec fn scarce_price(scarce: Set<Text>, item: Item) -> Int {
   if scarce.has(item.goods) { item.price } else { 0 }
 }
 
-spec fn buys_scarce(market: Market, scarce: Set<Text>, stack: Stack) -> Bool {
+pub spec fn buys_scarce(market: Market, scarce: Set<Text>, stack: Stack) -> Bool {
   market.kinds.get(stack.kind) is some(kind) and any goods in kind.buys { scarce.has(goods) }
 }
 
@@ -41,11 +41,11 @@ spec fn scarce_funds(market: Market, scarce: Set<Text>, stack: Stack) -> Int {
 }
 
 // What's paid toward the marked items, and from the marked stacks.
-spec fn toward_marked(payments: [Payment], marks: [Bool]) -> Int {
+pub spec fn toward_marked(payments: [Payment], marks: [Bool]) -> Int {
   payments.sum(payment => if marks.get(payment.item) == true { payment.amount } else { 0 })
 }
 
-spec fn from_marked(payments: [Payment], marks: [Bool]) -> Int {
+pub spec fn from_marked(payments: [Payment], marks: [Bool]) -> Int {
   payments.sum(payment => if marks.get(payment.stack) == true { payment.amount } else { 0 })
 }
 
@@ -67,7 +67,7 @@ proof fn nothing_beats_the_floor(market: Market, sale: Sale, scarce: Set<Text>, 
   }
 }
 
-proof fn each_is_marked(payments: [Payment], items: [Bool], stacks: [Bool]) {
+pub proof fn each_is_marked(payments: [Payment], items: [Bool], stacks: [Bool]) {
   require every payment in payments {
     items.get(payment.item) == true or stacks.get(payment.stack) == true
   }
@@ -76,7 +76,7 @@ proof fn each_is_marked(payments: [Payment], items: [Bool], stacks: [Bool]) {
     <= toward_marked(payments, items) + from_marked(payments, stacks)
 }
 
-proof fn prices_limit(basket: [Item], scarce: Set<Text>, payments: [Payment], marks: [Bool]) {
+pub proof fn prices_limit(basket: [Item], scarce: Set<Text>, payments: [Payment], marks: [Bool]) {
   require marks.size == basket.size
   require every at, item in basket {
     marks[at] == not scarce.has(item.goods) and paid_toward(payments, at) <= item.price

@@ -1,9 +1,9 @@
 // Turns a handful from each purse into a Split, which says what each stack pays toward each item.
 import ./market { Sale }
 import ./money { Cents }
-import ./purses { Purses, totals }
+import ./purses { Handful, Purses, totals }
 import ./search { Choice }
-import ./splits { Payment, Split, Tender }
+import ./splits { Need, Payment, Split, Tender }
 
 // What's left of a stack's money or of an item's price, and its position in the sale.
 data Balance { position: Size, left: Int }
@@ -53,7 +53,33 @@ pub fn itemize(sale: Sale, purses: Purses, choice: Choice) -> Split {
   }
 
   scarce_goods = purses.coverage.scarce_goods(totals(purses.everything()))
-  Split { tenders, payments, cash, scarce_goods, is_least_waste: choice.is_least_waste }
+  needs = needs_of(purses, handfuls)
+  Split { tenders, payments, cash, scarce_goods, needs, is_least_waste: choice.is_least_waste }
+}
+
+// A handful is needed for the goods that would be scarce without it. Most handfuls may buy goods
+// that are scarce already, and those share one need, which saves a flow for each.
+fn needs_of(purses: Purses, handfuls: [Handful]) -> List<Need> {
+  amounts = totals(handfuls)
+  var common = Need { goods: purses.coverage.scarce_goods(amounts), stacks: [] }
+  var needs = List<Need>()
+  for payer, purse in purses.all {
+    var stacks = List<Size>()
+    for at, stack in purse.stacks {
+      if handfuls[payer].counts[at] > 0 { stacks.push(stack.position) }
+    }
+
+    if purse.rules.buys.any(goods => common.goods.has(goods)) {
+      common.stacks.extend(stacks)
+    } else if not stacks.is_empty() {
+      var without = copy amounts
+      without[payer] = 0
+      needs.push(Need { goods: purses.coverage.scarce_goods(without), stacks })
+    }
+  }
+
+  if not common.stacks.is_empty() { needs.push(common) }
+  needs
 }
 
 // Pays `total` from the first funds to the first debts, and drops each one as it reaches zero.

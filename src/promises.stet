@@ -99,3 +99,30 @@ pub spec fn has_lowest_cash(market: Market, sale: Sale, split: Split) -> Bool {
     if is_possible(market, sale, rival) { split.cash.sum() <= cash_left_by(sale, rival) }
   }
 }
+
+// Any way to spend the pieces that are handed over, less one piece from the stack `kept`.
+pub spec fn is_possible_without(
+  market: Market,
+  sale: Sale,
+  split: Split,
+  kept: Int,
+  payments: [Payment],
+) -> Bool {
+  is_possible(market, sale, payments)
+    and split.tenders.size == sale.wallet.size
+    and every at, tender in split.tenders {
+      count = if at == kept { tender.count - 1 } else { tender.count }
+      paid_from(payments, at) <= count * sale.wallet[at].value
+    }
+}
+
+// Keeping any piece that's handed over would cost more cash, however the others were spent.
+pub spec fn needs_every_piece(market: Market, sale: Sale, split: Split) -> Bool {
+  split.tenders.size == sale.wallet.size and every kept, tender in split.tenders {
+    every rival: List<Payment> {
+      if tender.count > 0 and is_possible_without(market, sale, split, kept, rival) {
+        cash_left_by(sale, rival) > split.cash.sum()
+      }
+    }
+  }
+}

@@ -13,6 +13,9 @@ pub data Split {
   // the wallet that may buy any of them.
   scarce_goods: Set<Text>,
 
+  // Why no piece could have been kept. Each stack that's handed over is in one of these.
+  needs: List<Need>,
+
   // False if the search ran out of effort, so that the same cash might do with less forfeited.
   is_least_waste: Bool,
 }
@@ -22,6 +25,10 @@ pub data Tender { count: Size = 0, change: Cents = 0, forfeited: Cents = 0 }
 
 // What the pieces from one stack pay toward one item.
 pub data Payment { stack: Size, item: Size, amount: Cents }
+
+// Without one piece from any of these stacks, these goods would cost more than the cash due and
+// all the pieces that are still handed over and may buy any of them.
+pub data Need { goods: Set<Text>, stacks: List<Size> }
 
 pub fn Split.cash_due(self) -> Int { @cash.sum() }
 

@@ -8,7 +8,7 @@ import ./itemize { itemize }
 import ./market { Market, Refusal, Sale }
 import ./promises {
   accounts_for_each_stack, are_allowed, are_in_order, balances, has_lowest_cash, keeps_change_rules,
-  pays_each_item, pays_from_each_tender,
+  needs_every_piece, pays_each_item, pays_from_each_tender,
 }
 import ./purses { Purses }
 import ./search
@@ -34,6 +34,7 @@ pub fn split(market: Market, sale: Sale, effort: Size = default_effort) -> Split
   }
 
   claim if succeeds { keeps_change_rules(market, sale, result) }
+  claim if succeeds { needs_every_piece(market, sale, result) }
 
   // The harms: money appears or vanishes, or a wallet of no-change pieces is turned into cash.
   claim if succeeds { balances(sale, result) }
