@@ -4,8 +4,8 @@ import ./floor { cash_floor }
 import ./market { Market, Sale }
 import ./needs { check_needs }
 import ./promises {
-  needs_every_piece, accounts_for_each_stack, are_allowed, are_in_order, has_lowest_cash,
-  keeps_change_rules, paid_from, paid_toward, pays_each_item,
+  cashes_in_no_piece, needs_every_piece, accounts_for_each_stack, are_allowed, are_in_order,
+  has_lowest_cash, keeps_change_rules, paid_from, paid_toward, pays_each_item,
 }
 import ./spares
 import ./splits { Payment, Split }
@@ -21,6 +21,10 @@ pub fn passes(market: Market, sale: Sale, split: Split) -> Bool {
   claim if result { keeps_change_rules(market, sale, split) }
   claim if result { needs_every_piece(market, sale, split) } by {
     spares.none_is_spare(market, sale, split)
+  }
+
+  claim if result { cashes_in_no_piece(market, sale, split) } by {
+    spares.none_is_cashed_in(market, sale, split)
   }
 
   check_payments(market, sale, split.payments)

@@ -2,8 +2,8 @@
 import ./market { Item, Market, Sale, Stack }
 import ./money { Cents }
 import ./promises {
-  accounts_for_each_stack, are_allowed, are_in_order, balances, handed_over, paid_from, paid_toward,
-  pays_each_item, pays_from_each_tender,
+  accounts_for_each_stack, are_allowed, are_in_order, balances, cash_left_by, handed_over,
+  paid_from, paid_toward, pays_each_item, pays_from_each_tender,
 }
 import ./splits { Payment, Split, Tender }
 
@@ -32,6 +32,13 @@ proof fn pays_something(payments: [Payment], stack: Int) {
   require every payment in payments { payment.amount > 0 }
   claim paid_from(payments, stack) >= 0
   claim (paid_from(payments, stack) > 0) == any payment in payments { payment.stack == stack }
+}
+
+pub proof fn cash_is_the_rest(market: Market, sale: Sale, split: Split) {
+  require are_allowed(market, sale, split.payments), pays_each_item(sale, split)
+  claim split.cash.sum() == cash_left_by(sale, split.payments)
+
+  items_add_up(sale.basket, split.cash, split.payments)
 }
 
 spec fn toward_first(payments: [Payment], items: Int) -> Int {

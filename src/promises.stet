@@ -126,3 +126,48 @@ pub spec fn needs_every_piece(market: Market, sale: Sale, split: Split) -> Bool 
     }
   }
 }
+
+// Whether `other` may buy every item that the stack at this position pays toward.
+pub spec fn could_stand_in(
+  market: Market,
+  sale: Sale,
+  split: Split,
+  other: Stack,
+  position: Int,
+) -> Bool {
+  every payment in split.payments {
+    if payment.stack == position {
+      sale.basket.get(payment.item) is some(item)
+        and market.kinds.get(other.kind) is some(kind)
+        and kind.buys.has(item.goods)
+    }
+  }
+}
+
+// The change and forfeit of the stack at `at`, if it could stand in for the one at `position`.
+pub spec fn stand_in_excess(
+  market: Market,
+  sale: Sale,
+  split: Split,
+  at: Int,
+  position: Int,
+) -> Int {
+  other = sale.wallet.get(at) else return 0
+  tender = split.tenders.get(at) else return 0
+  if could_stand_in(market, sale, split, other, position) {
+    tender.change + tender.forfeited
+  } else {
+    0
+  }
+}
+
+// No piece comes back whole as change, on its own stack or by way of others. All the change and
+// forfeit on the stacks that could have paid in its place comes to less than the piece.
+pub spec fn cashes_in_no_piece(market: Market, sale: Sale, split: Split) -> Bool {
+  split.tenders.size == sale.wallet.size and every position, tender in split.tenders {
+    if tender.count > 0 {
+      range_list(0, sale.wallet.size).sum(at => stand_in_excess(market, sale, split, at, position))
+        < sale.wallet[position].value
+    }
+  }
+}

@@ -1,9 +1,11 @@
 // No piece is spare. The pieces that are handed over have a floor of their own, for any goods, and
 // keeping a piece that may buy them raises it by that piece. If it then passes the cash due, the
 // piece is needed.
+import ./books
 import ./floor { buys_scarce, each_is_marked, from_marked, prices_limit, scarce_price }
 import ./market { Market, Sale, Stack }
 import ./promises {
+  accounts_for_each_stack, cashes_in_no_piece, could_stand_in, pays_each_item, stand_in_excess,
   are_allowed, cash_left_by, is_possible_without, needs_every_piece, paid_from, paid_toward,
 }
 import ./splits { Payment, Split, Tender }
@@ -77,6 +79,65 @@ proof fn keeping_costs_cash(market: Market, sale: Sale, split: Split, kept: Int,
     marks = sale.wallet.map(each => buys_scarce(market, need.goods, each))
     unspent = sale.wallet.map(_ => 0).with_item_at(kept, stack.value)
     unspent_raises_floor(market, sale, split, need.goods, rival, marks, unspent)
+  }
+}
+
+pub proof fn none_is_cashed_in(market: Market, sale: Sale, split: Split) {
+  require has_reasons(market, sale, split), are_allowed(market, sale, split.payments)
+  require pays_each_item(sale, split), accounts_for_each_stack(sale, split)
+  claim cashes_in_no_piece(market, sale, split)
+
+  prove every position, tender in split.tenders {
+    if tender.count > 0 {
+      range_list(0, sale.wallet.size).sum(at => stand_in_excess(market, sale, split, at, position))
+        < sale.wallet[position].value
+    }
+  } by {
+    excess_is_less(market, sale, split, position)
+  }
+}
+
+// A needed stack pays toward the goods that it's needed for, so its stand-ins may buy them too, and
+// their excess counts against the same floor.
+proof fn excess_is_less(market: Market, sale: Sale, split: Split, position: Int) {
+  require are_allowed(market, sale, split.payments)
+  require pays_each_item(sale, split), accounts_for_each_stack(sale, split)
+  require 0 <= position < sale.wallet.size, split.tenders[position].count > 0
+  require has_reason(market, sale, split, sale.wallet[position])
+  claim range_list(0, sale.wallet.size)
+      .sum(at => stand_in_excess(market, sale, split, at, position))
+    < sale.wallet[position].value
+
+  books.cash_is_the_rest(market, sale, split)
+  stack = sale.wallet[position]
+  if split.needs.first_where(it => is_needed_for(market, sale, split, stack, it.goods))
+      is some(need) {
+    marks = sale.wallet.map(each => buys_scarce(market, need.goods, each))
+    if split.payments.first_where(
+      it => it.stack == position and need.goods.has(sale.basket[it.item].goods)
+    ) is some(payment) {
+      prove every other in sale.wallet {
+        if could_stand_in(market, sale, split, other, position) {
+          buys_scarce(market, need.goods, other)
+        }
+      }
+
+      excess = range_list(0, sale.wallet.size)
+        .map(at => stand_in_excess(market, sale, split, at, position))
+      unspent_raises_floor(market, sale, split, need.goods, split.payments, marks, excess)
+    } else {
+      // It pays toward none of them, so a whole piece goes unspent on them, which can't be.
+      unspent = sale.wallet.map(_ => 0).with_item_at(position, stack.value)
+      unspent_raises_floor(
+        market,
+        sale,
+        split,
+        need.goods,
+        split.payments,
+        marks.with_item_at(position, false),
+        unspent,
+      )
+    }
   }
 }
 

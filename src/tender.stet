@@ -7,8 +7,8 @@ import ./books
 import ./itemize { itemize }
 import ./market { Market, Refusal, Sale }
 import ./promises {
-  accounts_for_each_stack, are_allowed, are_in_order, balances, has_lowest_cash, keeps_change_rules,
-  needs_every_piece, pays_each_item, pays_from_each_tender,
+  cashes_in_no_piece, accounts_for_each_stack, are_allowed, are_in_order, balances, has_lowest_cash,
+  keeps_change_rules, needs_every_piece, pays_each_item, pays_from_each_tender,
 }
 import ./purses { Purses }
 import ./search
@@ -36,8 +36,9 @@ pub fn split(market: Market, sale: Sale, effort: Size = default_effort) -> Split
   claim if succeeds { keeps_change_rules(market, sale, result) }
   claim if succeeds { needs_every_piece(market, sale, result) }
 
-  // The harms: money appears or vanishes, or a wallet of no-change pieces is turned into cash.
+  // The harms: money appears or vanishes, or a piece or a no-change wallet is turned into cash.
   claim if succeeds { balances(sale, result) }
+  claim if succeeds { cashes_in_no_piece(market, sale, result) }
   claim if succeeds and result.tenders.sum(tender => tender.change) > 0 {
     any stack in sale.wallet {
       market.kinds.get(stack.kind) is some(kind) and kind.gives_change
