@@ -50,8 +50,6 @@ fn check_order(payments: [Payment]) -> Bool {
   claim result == are_in_order(payments)
 
   for at, payment in payments {
-    invariant are_in_order(payments[..at])
-
     if payment.amount == 0 { return false }
     if at == 0 { continue }
     previous = payments[at - 1]

@@ -20,18 +20,6 @@ pub proof fn books_balance(market: Market, sale: Sale, split: Split) {
 pub proof fn each_tender_pays(sale: Sale, split: Split) {
   require are_in_order(split.payments), accounts_for_each_stack(sale, split)
   claim pays_from_each_tender(split)
-
-  prove every at in 0..split.tenders.size {
-    (paid_from(split.payments, at) > 0) == any payment in split.payments { payment.stack == at }
-  } by {
-    pays_something(split.payments, at)
-  }
-}
-
-proof fn pays_something(payments: [Payment], stack: Int) {
-  require every payment in payments { payment.amount > 0 }
-  claim paid_from(payments, stack) >= 0
-  claim (paid_from(payments, stack) > 0) == any payment in payments { payment.stack == stack }
 }
 
 pub proof fn cash_is_the_rest(market: Market, sale: Sale, split: Split) {

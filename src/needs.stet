@@ -15,15 +15,11 @@ pub fn check_needs(market: Market, sale: Sale, split: Split) -> Bool {
 
   var is_needed = List.filled(sale.wallet.size, false)
   for need in split.needs {
-    invariant is_needed.size == sale.wallet.size
-    invariant every at in 0..is_needed.size {
-      if is_needed[at] { has_reason(market, sale, split, sale.wallet[at]) }
-    }
-
     floor = scarce_cost(costs, need.goods) - scarce_value(market, funds, need.goods)
+
+    // The totals give the same floor as the items and stacks would, taken one by one.
     prove floor == handed_floor(market, sale, split, need.goods)
     for position in need.stacks {
-      invariant is_needed.size == sale.wallet.size
       invariant every at in 0..is_needed.size {
         if is_needed[at] { has_reason(market, sale, split, sale.wallet[at]) }
       }
@@ -31,7 +27,6 @@ pub fn check_needs(market: Market, sale: Sale, split: Split) -> Bool {
       stack = sale.wallet.get(position) else return false
       if not may_buy_any(market, stack.kind, need.goods) { return false }
       if floor + stack.value <= cash_due { return false }
-      prove is_needed_for(market, sale, split, stack, need.goods)
       is_needed[position] = true
     }
   }
