@@ -29,6 +29,7 @@
   listed where the first of them is, whichever of them the shopper holds.
 - A tie goes to a kind by handing over more of its face value. Of the kinds that are handed over, the
   one that wins ties pays all that it can, so the change or forfeit falls on the others.
+- Within a kind, the change or forfeit is shown on the smallest pieces that are handed over.
 - An empty basket, an empty wallet, a free item and a count of 0 are all accepted. A negative price
   or a fraction of a cent is refused.
 - Two `hold` lines for the same piece add up, and stay apart on the receipt.

@@ -107,6 +107,27 @@ fn expect_no_spare_piece(market: Market, sale: Sale, split: Split) {
   }
 }
 
+// Cash falls on the later items of a category, and a kind's excess on its smallest pieces.
+fn expect_remainders_last(market: Market, sale: Sale, split: Split) {
+  for at, item in sale.basket {
+    for later in at + 1..sale.basket.size {
+      if split.cash[at] > 0 and sale.basket[later].goods == item.goods {
+        expect split.cash[later] == sale.basket[later].price
+      }
+    }
+  }
+
+  for at, stack in sale.wallet {
+    if split.tenders[at].change + split.tenders[at].forfeited == 0 { continue }
+    for other_at, other in sale.wallet {
+      if split.tenders[other_at].count > 0
+          and rank(market, other.kind) == rank(market, stack.kind) {
+        expect stack.value <= other.value
+      }
+    }
+  }
+}
+
 fn expect_as_model(seed: u64) {
   var rng = random.new(seed)
   market = draw_market(edit rng)
@@ -116,6 +137,7 @@ fn expect_as_model(seed: u64) {
   split = tender.split(market, sale)
   expect outcome_of(market, sale, split) == best and split.is_least_waste
   expect_no_spare_piece(market, sale, split)
+  expect_remainders_last(market, sale, split)
 
   hurried = tender.split(market, sale, effort: rng.below(2000))
   expect hurried.cash_due() == best.cash
@@ -124,6 +146,7 @@ fn expect_as_model(seed: u64) {
   }
 
   expect_no_spare_piece(market, sale, hurried)
+  expect_remainders_last(market, sale, hurried)
 }
 
 test "any small sale has the least cash, wins every tie-break, and has no spare piece" (seed: u64) {

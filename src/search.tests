@@ -90,7 +90,11 @@ test "the search finishes for two thousand full baskets and fat wallets" {
       for value in kind.denominations { shopper.wallet.push(stack(rng.below(41), name, value)) }
     }
 
-    expect tender.split(market, shopper).is_least_waste
+    answer = tender.split(market, shopper)
+    expect answer.is_least_waste
+
+    // A search that's cut short has to pass the audit too.
+    expect tender.split(market, shopper, effort: 20_000).cash_due() == answer.cash_due()
   }
 }
 
