@@ -4,8 +4,8 @@ import ./floor { cash_floor }
 import ./market { Market, Sale }
 import ./needs { check_needs }
 import ./promises {
-  cashes_in_no_piece, needs_every_piece, accounts_for_each_stack, are_allowed, are_in_order,
-  has_lowest_cash, keeps_change_rules, paid_from, paid_toward, pays_each_item,
+  accounts_for_each_stack, are_allowed, are_in_order, cashes_in_no_piece, has_lowest_cash,
+  keeps_change_rules, needs_every_piece, paid_from, paid_toward, pays_each_item,
 }
 import ./spares
 import ./splits { Payment, Split }

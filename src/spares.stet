@@ -5,8 +5,8 @@ import ./books
 import ./floor { buys_scarce, each_is_marked, from_marked, prices_limit, scarce_price }
 import ./market { Market, Sale, Stack }
 import ./promises {
-  accounts_for_each_stack, cashes_in_no_piece, could_stand_in, pays_each_item, stand_in_excess,
-  are_allowed, cash_left_by, is_possible_without, needs_every_piece, paid_from, paid_toward,
+  accounts_for_each_stack, are_allowed, cash_left_by, cashes_in_no_piece, could_stand_in,
+  is_possible_without, needs_every_piece, paid_from, paid_toward, pays_each_item, stand_in_excess,
 }
 import ./splits { Payment, Split, Tender }
 

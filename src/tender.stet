@@ -7,7 +7,7 @@ import ./books
 import ./itemize { itemize }
 import ./market { Market, Refusal, Sale }
 import ./promises {
-  cashes_in_no_piece, accounts_for_each_stack, are_allowed, are_in_order, balances, has_lowest_cash,
+  accounts_for_each_stack, are_allowed, are_in_order, balances, cashes_in_no_piece, has_lowest_cash,
   keeps_change_rules, needs_every_piece, pays_each_item, pays_from_each_tender,
 }
 import ./purses { Purses }
