@@ -93,7 +93,8 @@ spending no-change kinds and those that buy the fewest goods, and then to the fe
 The cash is found by a maximum flow. The ties are a subset-sum problem, so that search stops after
 about a third of a second's work, which `split`'s `effort` can change. Ordinary sales take about a
 millisecond. If it stops early, the cash is still the lowest, and the receipt says that other pieces
-might waste less. The library says so by `is_least_waste`.
+might waste less. The library says so by `is_least_waste`. If it has found a way that wastes nothing,
+it gives no such warning, though the later tie-breaks may not have been settled.
 
 ## What's proved, and what's tested
 **Proved:** `split` refuses a sale exactly when it or the rules name unknown goods, it holds an
@@ -108,11 +109,25 @@ fails. It's proved that in any answer that passes (src/promises.stet has the exa
   forfeit.
 - A no-change piece gets no change, and a piece that gives change forfeits nothing.
 - The change or forfeit on a stack of pieces is less than one of them.
+- Keeping any one of the pieces that are handed over would leave more cash due, however the rest of
+  them were spent.
+- No piece comes back as change by way of another. Take the stacks that may buy every item that a
+  piece's stack pays toward: all their change and forfeit comes to less than that piece. So a token
+  can't be added to a voucher to swell its change, and vouchers can't each pay a cent and be cashed.
+- The payments are in the order of the stacks and then of the items, and none is repeated or for
+  nothing. A stack has a payment exactly when some of it is handed over.
+
+The proofs start at the `Market` and the `Sale`, and stop at the fields of the `Split`. They don't
+say that `split` returns, only that what it returns is right.
 
 **Only tested:**
-- That the audit always passes, that the forfeit and then the change are least, and that no piece
-  could have been kept without paying more cash. The last is what stops a token from being added to
-  a voucher just to swell its change. Thousands of small sales are compared with a model that tries
-  every way to spend every piece.
-- The later tie-breaks, and that the search finishes for busy sales with nine kinds of payment.
-- Reading the two text formats, and writing the receipt.
+- That the audit always passes, so that a sale that isn't refused gets an answer.
+- That the forfeit and then the change are least unless the answer says otherwise, and the later
+  tie-breaks, down to the kind that's listed first and the fewest pieces. Thousands of small sales
+  are compared with a model that tries every way to spend every piece, and then scaled up to nearly
+  the largest basket.
+- That cash falls on the later items, and a kind's change or forfeit on its smallest pieces.
+- That the search finishes for busy sales with nine kinds of payment.
+- The receipt, and the totals that `Split`'s methods give. Thousands of drawn receipts are read back
+  from their text, and have to add up and agree with their splits line by line.
+- Reading the two text formats, by fixed cases and by drawn sales that are typed into the command.
