@@ -36,6 +36,12 @@ test "a sale is read, whatever its line endings, and an item needn't have a name
     == sale([peppers, item("soap", 0)], [stack(3, "match", 200)])
 }
 
+test "a carriage return by itself ends a line" {
+  text = "item 4.50 produce\ritem 7 bread\rhold 3 match 2\r"
+  expect read_sale(farmers_market(), each("", "# Ann\r") + text)
+    == sale([item("produce", 450), item("bread", 700)], [stack(3, "match", 200)])
+}
+
 test "a mistake in the rules is reported with its line" {
   expect market_mistake("kind match no-change 5 buys dairy") == "match already has its rules"
   expect market_mistake("kind a no-change 5 buys diary") == `the market has no goods called "diary"`
