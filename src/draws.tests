@@ -43,3 +43,31 @@ pub fn draw_sale(edit rng: random.Rng, market: Market, unit: Int = 1) -> Sale {
 
   sale
 }
+
+fn typed(cents: Int) -> Text { "{cents / 100}.{(cents % 100).zero_pad(2)}" }
+
+// A drawn kind may buy nothing, which the format can't say, so each also buys goods that no sale
+// has.
+pub fn rules_text(market: Market) -> Text {
+  var text = "goods unsold {market.goods.keys().join(" ")}\n"
+  for name, kind in market.kinds {
+    change = if kind.gives_change { "gives-change" } else { "no-change" }
+    values = kind.denominations.map(value => typed(value)).join(" ")
+    text.add("kind {name} {change} {values} buys unsold {kind.buys.keys().join(" ")}\n")
+  }
+
+  text
+}
+
+pub fn sale_text(sale: Sale) -> Text {
+  var text = ""
+  for item in sale.basket {
+    text.add("item {typed(item.price)} {item.goods} {item.name}\n")
+  }
+
+  for stack in sale.wallet {
+    text.add("hold {stack.count} {stack.kind} {typed(stack.value)}\n")
+  }
+
+  text
+}

@@ -1,3 +1,5 @@
+import random
+import ./draws { draw_market, draw_sale, rules_text, sale_text }
 import ./samples { farmers_market, item, no_change, sale, stack, with_change }
 
 const rules = "goods produce dairy\ngoods soap\nkind match no-change 1 2.00 buys produce\n"
@@ -40,6 +42,32 @@ test "a carriage return by itself ends a line" {
   text = "item 4.50 produce\ritem 7 bread\rhold 3 match 2\r"
   expect read_sale(farmers_market(), each("", "# Ann\r") + text)
     == sale([item("produce", 450), item("bread", 700)], [stack(3, "match", 200)])
+}
+
+// Ends each line, and a comment before some, in any of the ways that Unicode says a line must end.
+fn with_any_endings(edit rng: random.Rng, text: Str) -> Text {
+  endings = ["\n", "\r\n", "\r", "\u{b}", "\u{c}", "\u{85}", "\u{2028}", "\u{2029}"]
+  var mixed = ""
+  for line in text.lines() {
+    if rng.below(3) == 0 { mixed.add("# a note{endings[rng.below(endings.size)]}") }
+    mixed.add("{line}{endings[rng.below(endings.size)]}")
+  }
+
+  mixed
+}
+
+test "no line is lost or miscounted, however each one ends" (seed: u64) {
+  var rng = random.new(seed)
+  text = rules_text(draw_market(edit rng))
+  market = read_market(text)
+  expect read_market(with_any_endings(edit rng, text)) == market
+
+  shopper = draw_sale(edit rng, market)
+  mixed = with_any_endings(edit rng, sale_text(shopper))
+  expect read_sale(market, mixed) == shopper
+
+  next_line = shopper.basket.size + shopper.wallet.size + mixed.count("#") + 1
+  expect (read_sale(market, mixed + "oops").basket.size catch bad { bad.number }) == next_line
 }
 
 test "a mistake in the rules is reported with its line" {

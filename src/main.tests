@@ -1,8 +1,7 @@
 // These tests run the real main on a simulated machine.
 import random
 import server/scenarios { CommandResult, run_command, write_file }
-import ./draws { draw_market, draw_sale, draw_unit }
-import ./market { Market, Sale }
+import ./draws { draw_market, draw_sale, draw_unit, rules_text, sale_text }
 
 const example_rules: [u8] = embed "../examples/rules.txt"
 const example_sale: [u8] = embed "../examples/sale.txt"
@@ -42,34 +41,6 @@ test "a sale from standard input gets a receipt" with scenarios {
   with_tool(() => {
     expect run_command("rules", input: sale) == CommandResult { stdout: expected }
   })
-}
-
-fn typed(cents: Int) -> Text { "{cents / 100}.{(cents % 100).zero_pad(2)}" }
-
-// A drawn kind may buy nothing, which the format can't say, so each also buys goods that no sale
-// has.
-fn rules_text(market: Market) -> Text {
-  var text = "goods unsold {market.goods.keys().join(" ")}\n"
-  for name, kind in market.kinds {
-    change = if kind.gives_change { "gives-change" } else { "no-change" }
-    values = kind.denominations.map(value => typed(value)).join(" ")
-    text.add("kind {name} {change} {values} buys unsold {kind.buys.keys().join(" ")}\n")
-  }
-
-  text
-}
-
-fn sale_text(sale: Sale) -> Text {
-  var text = ""
-  for item in sale.basket {
-    text.add("item {typed(item.price)} {item.goods} {item.name}\n")
-  }
-
-  for stack in sale.wallet {
-    text.add("hold {stack.count} {stack.kind} {typed(stack.value)}\n")
-  }
-
-  text
 }
 
 test "a drawn sale that's typed in gets the library's receipt" (seed: u64) with scenarios {
