@@ -49,11 +49,23 @@ pub fn read_sale(market: Market, text: Str) -> Sale fails BadLine {
 
 // Passes on the words of each line that isn't blank or a comment.
 fn each_line(text: Str, handle: fn([Str]) fails Mistake) fails BadLine {
-  for index, line in text.trim_prefix("\u{feff}").lines() {
+  plain = with_line_feeds(text.trim_prefix("\u{feff}"))
+  for index, line in plain.lines() {
     words = line.words().list()
     if words.is_empty() or words[0].starts_with("#") { continue }
     handle(words) catch mistake { fail BadLine { number: index + 1, message: mistake.message } }
   }
+}
+
+// `lines` only knows LF and CR LF. A line that ended another way would hide the next one in a name
+// or a comment.
+fn with_line_feeds(text: Str) -> Text {
+  var plain = text.replace("\r\n", "\n")
+  for ending in ["\r", "\u{b}", "\u{c}", "\u{85}", "\u{2028}", "\u{2029}"] {
+    plain = plain.replace(ending, "\n")
+  }
+
+  plain
 }
 
 fn read_kind(change: Str, words: [Str]) -> Kind fails Mistake {
