@@ -80,6 +80,11 @@ test "a mistake in the rules is reported with its line" {
   expect market_mistake("kind a {rest}") == "expected \"{kind_form}\""
 }
 
+test "a comment after the goods is refused, so that a kind can't buy what's commented out" {
+  text = "goods produce dairy  # all that we sell\nkind match no-change 2 buys produce  # dairy"
+  expect read_market(text) fails BadLine { number: 1, .. }
+}
+
 test "a mistake in a sale is reported with its line" {
   expect sale_mistake("item 1 wine Merlot") == `the market has no goods called "wine"`
   expect sale_mistake("item -1 soap")
