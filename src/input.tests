@@ -85,6 +85,25 @@ test "a comment after the goods is refused, so that a kind can't buy what's comm
   expect read_market(text) fails BadLine { number: 1, .. }
 }
 
+test "no comment in the rules changes the market" (seed: u64) {
+  var rng = random.new(seed)
+  text = rules_text(draw_market(edit rng))
+  comment = "{each("#", "# ", "## not ")}{rng.below(3)}"
+  lines = text.lines()
+  is_commented = lines.map(_ => rng.below(2) == 0)
+  var commented = ""
+  for at, line in lines {
+    commented.add(if is_commented[at] { "{line} {comment}\n" } else { "{line}\n" })
+  }
+
+  market = read_market(commented) catch bad {
+    expect is_commented.find(true) == bad.number - 1
+    return
+  }
+
+  expect market == read_market(text)
+}
+
 test "a mistake in a sale is reported with its line" {
   expect sale_mistake("item 1 wine Merlot") == `the market has no goods called "wine"`
   expect sale_mistake("item -1 soap")
