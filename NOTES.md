@@ -36,4 +36,6 @@
 - Names are matched exactly, case included. Goods have to be listed before a kind that buys them, and
   a kind can only be listed once.
 - A line ends at LF, CR LF, CR, a vertical tab, a form feed, U+0085, U+2028 or U+2029.
-- A line that begins with # is a comment. An item with no name is called by its category.
+- A line that begins with # is a comment. A comment can't follow anything else, so a category can't
+  begin with #. In an item's name, # is just a character.
+- An item with no name is called by its category.

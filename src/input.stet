@@ -14,7 +14,7 @@ const kind_form = "kind NAME no-change|gives-change VALUE... buys GOODS..."
 pub fn read_market(text: Str) -> Market fails BadLine {
   var market = Market { goods: Set(), kinds: Map() }
   each_line(text, words => match words {
-    ["goods", _, ..] => for goods in words[1..] { market.goods.add(goods) }
+    ["goods", _, ..] => for goods in words[1..] { market.goods.add(read_goods(goods)) }
     ["kind", name, change, ..] => {
       if market.kinds.has(name) { fail Mistake { message: "{name} already has its rules" } }
       kind = read_kind(change, words[3..])
@@ -66,6 +66,15 @@ fn with_line_feeds(text: Str) -> Text {
   }
 
   plain
+}
+
+// If a comment's words became goods, a kind could buy those that are commented out on its own line.
+fn read_goods(word: Str) -> Text fails Mistake {
+  if word.starts_with("#") {
+    fail Mistake { message: "a comment needs a line of its own" }
+  }
+
+  word
 }
 
 fn read_kind(change: Str, words: [Str]) -> Kind fails Mistake {
