@@ -63,6 +63,21 @@ test "whole dollars aren't searched for the odd cents that they can't make" {
   expect (answer.forfeited(), answer.change(), answer.is_least_waste) == (0, 63, true)
 }
 
+test "a card's balance, held as cents, doesn't keep the search from the vouchers that fit" {
+  var market = farmers_market()
+  market.kinds["card"] = no_change([1], ["bread", "dairy"])
+  market.kinds["wic"] = no_change([100], ["bread", "dairy"])
+  wallet: List<Stack> = [
+    stack(1, "senior", 500),
+    stack(3, "senior", 300),
+    stack(80, "wic", 100),
+    stack(20_000, "card", 1),
+  ]
+  answer = tender.split(market, sale([item("honey", 800), item("dairy", 12_050)], wallet))
+  expect (answer.forfeited(), answer.is_least_waste) == (0, true)
+  expect answer.tenders.map(each => Int(each.count)) == [1, 1, 80, 4050]
+}
+
 // Nine programs at one market, with what each may buy.
 fn busy_market() -> Market {
   var market = farmers_market()
