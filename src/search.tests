@@ -1,5 +1,7 @@
 import random
+import ./draws { draw_market, draw_sale }
 import ./market { Item, Market, Stack }
+import ./money { Denomination }
 import ./samples { farmers_market, item, no_change, sale, stack, with_change }
 import ./tender
 
@@ -76,6 +78,25 @@ test "a card's balance, held as cents, doesn't keep the search from the vouchers
   answer = tender.split(market, sale([item("honey", 800), item("dairy", 12_050)], wallet))
   expect (answer.forfeited(), answer.is_least_waste) == (0, true)
   expect answer.tenders.map(each => Int(each.count)) == [1, 1, 80, 4050]
+}
+
+test "thousands of pieces for other goods don't change how the rest of a sale is paid" (seed: u64) {
+  var rng = random.new(seed)
+  var market = draw_market(edit rng)
+  var shopper = draw_sale(edit rng, market)
+  alone = tender.split(market, shopper)
+
+  values = [1, 5, 25, 100, 500]
+  market.goods.add("meat")
+  market.kinds["card"] = no_change(values.map(value => Denomination(value)), ["meat"])
+  shopper.basket.push(item("meat", rng.below(20_000)))
+  for _ in 0..=rng.below(4) {
+    shopper.wallet.push(stack(rng.below(20_000), "card", values[rng.below(values.size)]))
+  }
+
+  answer = tender.split(market, shopper)
+  expect answer.is_least_waste
+  expect answer.tenders[..alone.tenders.size] == alone.tenders[..]
 }
 
 // Nine programs at one market, with what each may buy.
