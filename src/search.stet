@@ -86,7 +86,10 @@ fn handfuls_from(purse: Purse, enough: Int, edit effort: Effort) -> List<Handful
   by_total[0] = Handful { counts: List.filled(purse.stacks.size, 0), total: 0 }
   for at, stack in purse.stacks {
     effort.spend(by_total.size * (overhead + purse.stacks.size))
-    for base in by_total.values() {
+
+    // The largest bases go first. So a total that's already known was reached with more of this
+    // stack to spare, and has been built on. Going on from it would only repeat that work.
+    for base in by_total.values().sorted_by(handful => -handful.total) {
       var handful = copy base
       while handful.counts[at] < stack.count and handful.total < enough {
         effort.spend(overhead + purse.stacks.size)
@@ -94,7 +97,7 @@ fn handfuls_from(purse: Purse, enough: Int, edit effort: Effort) -> List<Handful
         handful.total += stack.value
         if by_total.get(handful.total) is some(known)
             and known.counts.sum() <= handful.counts.sum() {
-          continue
+          break
         }
 
         by_total[handful.total] = handful
