@@ -2,6 +2,7 @@ import random
 import ./draws { draw_market, draw_sale }
 import ./market { Item, Market, Stack }
 import ./money { Denomination }
+import ./purses { Held, Rules }
 import ./samples { farmers_market, item, no_change, sale, stack, with_change }
 import ./tender
 
@@ -97,6 +98,33 @@ test "thousands of pieces for other goods don't change how the rest of a sale is
   answer = tender.split(market, shopper)
   expect answer.is_least_waste
   expect answer.tenders[..alone.tenders.size] == alone.tenders[..]
+}
+
+// The model's pieces are too alike for a few small ones to beat a mix of larger ones.
+test "a purse's handfuls make every total that it can, each with the fewest pieces" {
+  set_time_limit(120s)
+  var rng = random.new(1)
+  for _ in 0..2000 {
+    held = List.filled_by(1 + rng.below(4), position => {
+      Held { position, value: 1 + rng.below(30), count: 1 + rng.below(6) }
+    })
+
+    var mixes: List<(Int, Int)> = [(0, 0)]
+    for it in held {
+      mixes = mixes.flat_map(((total, pieces)) => {
+        List.filled_by(it.count + 1, count => (total + count * it.value, pieces + count))
+      })
+    }
+
+    mixes.sort()
+    mixes.dedup_by(mix => mix.0)
+
+    rules = Rules { buys: [], gives_change: false }
+    purse = Purse { rules, stacks: held.sorted_by(it => -it.value), step: 1 }
+    var effort = Effort { left: tender.default_effort }
+    handfuls = handfuls_from(purse, unlimited, edit effort)
+    expect handfuls.map(handful => (handful.total, handful.counts.sum())) == mixes
+  }
 }
 
 // Nine programs at one market, with what each may buy.
