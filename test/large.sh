@@ -21,6 +21,15 @@ expect_line 'Basket $40,000,000.00'
 expect_line 'Forfeited $0.00'
 expect_line 'Cash due $5,000,000.00'
 
+# One name of 100,000 letters among 5,000 short ones. The receipt is about the size of the sale.
+awk 'BEGIN {
+  printf "item 1 bread "
+  for (i = 0; i < 100000; i++) printf "x"
+  for (i = 0; i < 5000; i++) printf "\nitem 1 bread"
+}' > sale
+size=$("$PROGRAM" rules sale | wc -c)
+[ "$size" -gt 100000 ] && [ "$size" -lt 500000 ] || { echo "the receipt has $size bytes"; exit 1; }
+
 # Sixty unrelated denominations and a price with an odd cent: too many totals to try, and none fits.
 awk 'BEGIN {
   printf "goods produce\nkind odd no-change" > "rules"
