@@ -135,6 +135,20 @@ test "so do those of these three thousand" {
   for seed in 0..3000 { expect_true_receipt(u64(seed)) }
 }
 
+test "names of any length are printed whole, and no line has much padding" (seed: u64) {
+  var rng = random.new(seed)
+  market = draw_market(edit rng)
+  var shopper = draw_sale(edit rng, market)
+  for edit bought in shopper.basket {
+    bought.name.add("x".repeat(rng.below(Int(10).pow(rng.below(5)))))
+  }
+
+  split = tender.split(market, shopper)
+  text = receipt(shopper, split)
+  expect read_paragraphs(text) == expected_paragraphs(shopper, split)
+  expect not text.contains(" ".repeat(250))
+}
+
 test "two stacks of the same piece add up, and stay apart" {
   shopper = sale([item("produce", 550)], [stack(2, "match", 200), stack(1, "match", 200)])
   paragraphs = read_paragraphs(receipt(shopper, tender.split(farmers_market(), shopper)))
