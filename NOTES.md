@@ -39,3 +39,4 @@
 - A line that begins with # is a comment. A comment can't follow anything else, so a category can't
   begin with #. In an item's name, # is just a character.
 - An item with no name is called by its category.
+- A receipt prints every name whole. A label of over 200 bytes isn't lined up with the other rows.

@@ -10,12 +10,30 @@ import ./splits { Split }
 const cut_short_note =
   "The cash due is the lowest possible, but other pieces might forfeit less or need less change.\n"
 
+// In bytes. It's more than any line of a till or a screen, so amounts couldn't line up anyway.
+const longest_aligned_label = 200
+
 // `split` has to be the answer for this sale.
 pub fn receipt(sale: Sale, split: Split) -> Text {
   rows = tender_rows(sale, split) + cash_rows(sale, split) + total_rows(sale, split)
-  text = unicode.format_table(rows, [:left, :right])
+  text = lay_out(rows)
   if split.is_least_waste { text } else { "{text}\n{cut_short_note}" }
 }
+
+// A table pads every row to its widest, so a very long row gets a table of its own.
+fn lay_out(rows: [List<Text>]) -> Text {
+  var text = "", start = 0
+  for at, cells in rows {
+    if cells is [label, _] and label.size > longest_aligned_label {
+      text.add(aligned(rows[start..at]) + aligned(rows[at..at + 1]))
+      start = at + 1
+    }
+  }
+
+  text + aligned(rows[start..])
+}
+
+fn aligned(rows: [List<Text>]) -> Text { unicode.format_table(rows, [:left, :right]) }
 
 fn row(label: Str, cents: Int) -> List<Text> { [label, dollars(cents)] }
 
