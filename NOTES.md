@@ -3,6 +3,13 @@
 ## Open questions about the spec
 - **May change be spent on the same basket?** We say no. Otherwise a produce voucher would buy soap
   by way of its change. Change and cash due are shown apart, and one is never taken off the other.
+- **When a token and a voucher that gives change are both needed, whose is the excess?** We say the
+  voucher's, since the token is spent in full. So a $5 token and a $5 voucher for $5.01 of produce
+  give $4.99 of change in cash, where the voucher alone would give none. If that counts as the
+  token's excess coming back, the voucher should be spent first and the $4.99 forfeited.
+- **Should the receipt warn when only a tie-break is unsettled?** We say no. If the search stops
+  early with nothing wasted, the shopper loses no money, but may hand over more pieces or a more
+  flexible kind than the ties below call for. A warning would show on receipts with nothing to mend.
 - **Is a cent of cash worth a whole token?** The spec asks for the lowest cash, so yes: a $5.00
   no-change token is spent on the last $0.01, and $4.99 is forfeited. A shopper who would rather
   keep it leaves it out of the sale.

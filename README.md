@@ -94,7 +94,8 @@ The cash is found by a maximum flow. The ties are a subset-sum problem, so that 
 about a third of a second's work, which `split`'s `effort` can change. Ordinary sales take about a
 millisecond. If it stops early, the cash is still the lowest, and the receipt says that other pieces
 might waste less. The library says so by `is_least_waste`. If it has found a way that wastes nothing,
-it gives no such warning, though the later tie-breaks may not have been settled.
+it gives no such warning, though the later tie-breaks may not have been settled. `effort` doesn't
+limit the flows that find the cash, which can take seconds if a shopper holds hundreds of kinds.
 
 ## What's proved, and what's tested
 **Proved:** `split` refuses a sale exactly when it or the rules name unknown goods, it holds an
@@ -111,9 +112,10 @@ fails. It's proved that in any answer that passes (src/promises.stet has the exa
 - The change or forfeit on a stack of pieces is less than one of them.
 - Keeping any one of the pieces that are handed over would leave more cash due, however the rest of
   them were spent.
-- No piece comes back as change by way of another. Take the stacks that may buy every item that a
-  piece's stack pays toward: all their change and forfeit comes to less than that piece. So a token
-  can't be added to a voucher to swell its change, and vouchers can't each pay a cent and be cashed.
+- No piece comes back whole as change by way of another. Take the stacks that may buy every item
+  that a piece's stack pays toward: all their change and forfeit comes to less than that piece.
+  Anything less than the piece is allowed, so a $5 token and a $5 voucher for $5.01 of produce leave
+  $4.99 of change. NOTES.md asks whether they should.
 - The payments are in the order of the stacks and then of the items, and none is repeated or for
   nothing. A stack has a payment exactly when some of it is handed over.
 
@@ -127,7 +129,10 @@ say that `split` returns, only that what it returns is right.
   are compared with a model that tries every way to spend every piece, and then scaled up to nearly
   the largest basket.
 - That cash falls on the later items, and a kind's change or forfeit on its smallest pieces.
-- That the search finishes for busy sales with nine kinds of payment.
+- That the search finishes for busy sales at one market with nine kinds of payment, and for small
+  sales that also have a few stacks of thousands of pieces. At other markets with six kinds or more,
+  it sometimes doesn't.
 - The receipt, and the totals that `Split`'s methods give. Thousands of drawn receipts are read back
   from their text, and have to add up and agree with their splits line by line.
-- Reading the two text formats, by fixed cases and by drawn sales that are typed into the command.
+- Reading the two text formats, by fixed cases, by drawn sales that are typed into the command, and
+  by drawn texts with comments and mixed line endings.

@@ -44,6 +44,12 @@ test "a token isn't added to a voucher just to come back in its change" {
   expect answer.tenders == [Tender {}, Tender { count: 1, change: 200 }]
 }
 
+// NOTES.md asks the owner about this.
+test "a token that's needed is spent in full, so the excess is the voucher's change" {
+  answer = split_of([item("produce", 501)], [stack(1, "senior", 500), stack(1, "health", 500)])
+  expect answer.tenders == [Tender { count: 1 }, Tender { count: 1, change: 499 }]
+}
+
 test "one stack pays for several items, and one item is shared with cash" {
   answer = split_of([item("produce", 150), item("produce", 325)], [stack(2, "match", 200)])
   expect answer.payments
