@@ -1,24 +1,13 @@
 # Notes
 
 ## Open questions about the spec
-- **May change be spent on the same basket?** We say no. Otherwise a produce voucher would buy soap
-  by way of its change. Change and cash due are shown apart, and one is never taken off the other.
-- **When a token and a voucher that gives change are both needed, whose is the excess?** We say the
-  voucher's, since the token is spent in full. So a $5 token and a $5 voucher for $5.01 of produce
-  give $4.99 of change in cash, where the voucher alone would give none. If that counts as the
-  token's excess coming back, the voucher should be spent first and the $4.99 forfeited.
-- **Should the receipt warn when only a tie-break is unsettled?** We say no. If the search stops
-  early with nothing wasted, the shopper loses no money, but may hand over more pieces or a more
-  flexible kind than the ties below call for. A warning would show on receipts with nothing to mend.
-- **Is a cent of cash worth a whole token?** The spec asks for the lowest cash, so yes: a $5.00
-  no-change token is spent on the last $0.01, and $4.99 is forfeited. A shopper who would rather
-  keep it leaves it out of the sale.
-- **Are matching tokens earned in the sale, or tied to another payment?** We say no. They're pieces
-  that the shopper already holds, and the market's rules treat them like any other kind.
-- **Is the shopper's cash limited?** We say no. Cash buys anything, in any amount, and isn't listed.
+- **Is the room a promise about ringing the sale up again?** We say no. It says what the pieces and
+  the cash on this receipt can pay for. Under a limit, the larger basket may allow other pieces that
+  leave less cash due, and a new receipt would then ask for those.
 
 ## Rules that must always hold
-1. I never pay more cash than I have to.
+1. With no limit on the forfeit, I never pay more cash than I have to. Within my limit I pay the
+   least cash that I can, or I'm told that it may not be the least.
 2. Nothing pays for goods that it isn't allowed to buy.
 3. I'm never asked for a piece that I don't hold.
 4. Every cent is accounted for: each item is paid exactly, and all that I hand over is spent, given
@@ -27,8 +16,26 @@
 6. I never hand over a piece that I could have kept without paying more cash.
 7. Of the ways to pay the least cash, I get the one that forfeits least, or I'm told that it may not
    be.
+8. I never forfeit more than my limit.
+9. If I add goods of one category up to the room shown, the same pieces and the same cash pay for it
+   all, and I get the same change.
 
 ## Other rules
+- Change can't be spent on the same basket, or a produce voucher would buy soap by way of its change.
+  Change and cash due are shown apart, and one is never taken off the other.
+- When a token and a voucher that gives change are both needed, the token is spent in full, and the
+  excess is the voucher's. So a $5 token and a $5 voucher for $5.01 of produce give $4.99 of change.
+- The receipt doesn't warn when only a tie-break is unsettled, since the shopper loses no money.
+- A cent of cash is worth a whole token, unless a limit forbids it. With no limit, a $5.00 no-change
+  token is spent on the last $0.01, and $4.99 is forfeited.
+- Matching tokens aren't earned in the sale, or tied to another payment. They're pieces that the
+  shopper already holds, and the market's rules treat them like any other kind.
+- The shopper's cash isn't limited. It buys anything, in any amount, and isn't listed.
+- If the answer with no limit keeps within the limit, it's the answer, with any warning that it has.
+- If the cash is known to be lowest within the limit, and only the waste is unsettled, the receipt
+  has the same warning as it would with no limit.
+- The row `because of the limit` is also shown when the cash may not be the lowest. It's always the
+  cash due less what would be due with no limit.
 - A piece can pay for several items, and an item can be shared among pieces and cash.
 - Within a category, vouchers and tokens pay for the earlier items, and cash falls on the later ones.
 - Of two kinds that buy equally many goods, a tie goes to the one that the rules list first. Kinds
