@@ -1,7 +1,7 @@
-// Of the handfuls that cover as much as the whole wallet does, finds those that waste least.
+// Of the handfuls that cover just as much as some given ones do, finds those that waste least.
 //
 // That's as hard as subset sum, so it's a branch and bound with a limit on its work. It starts from
-// a choice that covers the most and only tries others that do, so stopping early never costs cash.
+// the given handfuls and only trades them for better, so stopping early never costs cash.
 import ./coverage { unlimited }
 import ./purses { Handful, Purse, Purses, totals }
 
@@ -13,8 +13,8 @@ data Waste { forfeited: Int = 0, change: Int = 0 }
 
 Waste is Ordered
 
-type Effort { left: Int }
-type OutOfEffort {}
+pub data Effort { left: Int }
+pub data OutOfEffort {}
 
 // What it costs to make a handful or set up a flow, where a stack or an edge costs 1.
 const overhead = 30
@@ -32,16 +32,16 @@ type Search {
   best_waste: Waste,
 }
 
-pub fn choose(purses: Purses, effort: Size) -> Choice {
+pub fn choose(purses: Purses, given: [Handful], effort: Size) -> Choice {
   everything = purses.everything()
   full = totals(everything)
-  var start = copy everything
+  var start = copy given
   purses.put_back_spares(edit start)
 
   var search = Search {
     purses,
     full,
-    target: purses.coverage.covered(full),
+    target: purses.coverage.covered(totals(start)),
     can_get_change: waste_of(purses, everything).change > 0,
     effort: Effort { left: effort },
     best: totals(start),
@@ -57,9 +57,15 @@ pub fn choose(purses: Purses, effort: Size) -> Choice {
   Choice { handfuls, is_least_waste: is_finished or waste_of(purses, handfuls) == Waste {} }
 }
 
-fn Effort.spend(edit self, cost: Int) fails OutOfEffort {
+pub fn Effort.spend(edit self, cost: Int) fails OutOfEffort {
   if cost > @left { fail OutOfEffort {} }
   @left -= cost
+}
+
+// Finds a flow, and pays for it.
+pub fn Effort.covered(edit self, purses: Purses, amounts: [Int]) -> Int fails OutOfEffort {
+  @spend(overhead + purses.coverage.size())
+  purses.coverage.covered(amounts)
 }
 
 fn Waste.plus(self, is_change: Bool, excess: Int) -> Waste {
@@ -108,28 +114,28 @@ fn handfuls_from(purse: Purse, enough: Int, edit effort: Effort) -> List<Handful
   by_total.values().sorted_by(handful => handful.total)
 }
 
-fn Search.run(edit self) fails OutOfEffort {
-  none_taken = List.filled(@full.size, 0)
-  for at, purse in @purses.all {
-    var alone = copy none_taken
-    alone[at] = unlimited
-    enough = @covered(alone)
-    @options.push(handfuls_from(purse, enough, edit @effort))
-  }
+// The handfuls that are worth trying from the purse at this position, smallest total first.
+pub fn options_for(purses: Purses, at: Size, edit effort: Effort) -> List<Handful> {
+  var alone = List.filled(purses.all.size, 0)
+  alone[at] = unlimited
+  enough = effort.covered(purses, alone)
+  handfuls_from(purses.all[at], enough, edit effort)
+}
 
+fn Search.run(edit self) fails OutOfEffort {
+  for at in 0..@full.size { @options.push(options_for(@purses, at, edit @effort)) }
   @visit(0, Waste {})
 }
 
 fn Search.covered(edit self, amounts: [Int]) -> Int fails OutOfEffort {
-  @effort.spend(overhead + @purses.coverage.size())
-  @purses.coverage.covered(amounts)
+  @effort.covered(@purses, amounts)
 }
 
 // Tries each way to go on from `taken`, which covers `covered` and has wasted `waste`. Each level
 // spends more effort than there are purses, so the depth is at most the effort's square root.
 fn Search.visit(edit self, covered: Int, waste: Waste) fails OutOfEffort {
   @effort.spend(@full.size)
-  if not @could_be_best(@least_final_waste(covered, waste)) { return }
+  if covered > @target or not @could_be_best(@least_final_waste(covered, waste)) { return }
   at = @taken.size
   if at == @full.size {
     @best = @taken

@@ -54,6 +54,14 @@ test "with no effort the cash is still lowest, and the answer says that it may b
   expect (answer.cash_due(), answer.forfeited(), answer.is_least_waste) == (0, 100, false)
 }
 
+test "handfuls that cover less than the wallet could are traded for others that cover just as much" {
+  wallet: List<Stack> = [stack(1, "match", 200), stack(3, "senior", 300), stack(9, "snap", 100)]
+  purses = Purses(farmers_market(), sale([item("produce", 900)], wallet))
+  given = [(0, 0), (0, 0), (5, 500)].map(((count, total)) => Handful { counts: [count], total })
+  choice = choose(purses, given, tender.default_effort)
+  expect totals(choice.handfuls) == [200, 300, 0] and choice.is_least_waste
+}
+
 test "whole dollars aren't searched for the odd cents that they can't make" {
   basket: List<Item> = [item("produce", 9037), item("honey", 2500), item("dairy", 3000)]
   wallet: List<Stack> = [

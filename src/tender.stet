@@ -47,7 +47,7 @@ pub fn split(market: Market, sale: Sale, effort: Size = default_effort) -> Split
 
   market.check_sale(sale)
   purses = Purses(market, sale)
-  answer = itemize(sale, purses, search.choose(purses, effort))
+  answer = itemize(sale, purses, search.choose(purses, purses.everything(), effort))
   if not audit.passes(market, sale, answer) { panic("a split failed its audit") }
   proof books.books_balance(market, sale, answer)
   proof books.each_tender_pays(sale, answer)
