@@ -5,13 +5,22 @@ import ./market { Market, Sale }
 import ./needs { check_needs }
 import ./promises {
   accounts_for_each_stack, are_allowed, are_in_order, cashes_in_no_piece, has_lowest_cash,
-  keeps_change_rules, needs_every_piece, paid_from, paid_toward, pays_each_item,
+  keeps_change_rules, keeps_limit, needs_every_piece, owns_up_to_limit, paid_from, paid_toward,
+  pays_each_item,
 }
 import ./spares
 import ./splits { Payment, Split }
 
 pub fn passes(market: Market, sale: Sale, split: Split) -> Bool {
-  claim if result { has_lowest_cash(market, sale, split) }
+  claim if result and split.cost_of_limit == 0 {
+    has_lowest_cash(market, sale, split) and split.is_lowest_cash
+  }
+
+  claim if result and sale.forfeit_limit is none { split.cost_of_limit == 0 }
+  claim if result {
+    keeps_limit(sale, split) and owns_up_to_limit(market, sale, split)
+  }
+
   claim if result { are_allowed(market, sale, split.payments) }
   claim if result { are_in_order(split.payments) }
   claim if result {
@@ -32,7 +41,8 @@ pub fn passes(market: Market, sale: Sale, split: Split) -> Bool {
     and check_items(sale, split)
     and check_stacks(sale, split)
     and check_change(market, sale, split)
-    and split.cash_due() == cash_floor(market, sale, split.scarce_goods)
+    and check_limit(sale, split)
+    and split.cash_due() - split.cost_of_limit == cash_floor(market, sale, split.scarce_goods)
     and check_needs(market, sale, split)
 }
 
@@ -109,4 +119,11 @@ fn check_change(market: Market, sale: Sale, split: Split) -> Bool {
   }
 
   true
+}
+
+// Only a limit can cost cash, and only then can it be in doubt whether the cash is lowest.
+fn check_limit(sale: Sale, split: Split) -> Bool {
+  if split.cost_of_limit == 0 and not split.is_lowest_cash { return false }
+  limit = sale.forfeit_limit else return split.cost_of_limit == 0
+  split.forfeited() <= limit
 }

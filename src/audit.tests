@@ -1,4 +1,5 @@
 import ./market { Stack }
+import ./money { Cents }
 import ./samples { farmers_market, item, sale, stack }
 import ./splits { Need, Tender }
 
@@ -19,17 +20,16 @@ fn right_split() -> Split {
   }
 }
 
-fn passes_after(alter: fn(edit Split)) -> Bool {
+fn passes_after(alter: fn(edit Split)) -> Bool { passes_within(none, alter) }
+
+fn passes_within(forfeit_limit: Cents?, alter: fn(edit Split)) -> Bool {
   var split = right_split()
   alter(edit split)
-  passes(
-    farmers_market(),
-    sale(
-      [item("produce", 150), item("dairy", 400), item("soap", 300)],
-      [stack(1, "match", 200), stack(2, "health", 500)],
-    ),
-    split,
+  shopper = sale(
+    [item("produce", 150), item("dairy", 400), item("soap", 300)],
+    [stack(1, "match", 200), stack(2, "health", 500)],
   )
+  passes(farmers_market(), Sale { ..shopper, forfeit_limit }, split)
 }
 
 test "a right split passes" {
@@ -81,6 +81,29 @@ test "a split that adds up fails if less cash would do, whichever goods it calls
     if is_produce_scarce { split.scarce_goods.add("produce") }
     if is_dairy_scarce { split.scarce_goods.add("dairy") }
   })
+}
+
+test "the forfeit can reach the limit, and can't pass it" {
+  expect passes_within(50, _ => {})
+  expect not passes_within(49, _ => {})
+}
+
+fn keep_the_token(edit split: Split, cost_of_limit: Cents) {
+  _ = split.payments.remove(0)
+  split.tenders[0] = Tender {}
+  split.cash[0] = 150
+  split.needs = [Need { goods: goods(["produce", "dairy", "soap"]), stacks: [1] }]
+  split.cost_of_limit = cost_of_limit
+}
+
+test "extra cash has to be put down to the limit, in a sale that has one" {
+  expect passes_within(49, split => keep_the_token(edit split, 150))
+  expect not passes_within(49, split => keep_the_token(edit split, each(0, 149, 151)))
+  expect not passes_after(split => keep_the_token(edit split, 150))
+}
+
+test "cash that the limit doesn't raise can't be in doubt" {
+  expect not passes_within(each(none, 50), split => split.is_lowest_cash = false)
 }
 
 // Whether the audit passes these tenders and payments for $3 of produce, with any goods at all as

@@ -15,7 +15,8 @@ pub data Item { name: Text, goods: Text, price: Cents }
 // Some identical pieces that the shopper holds.
 pub data Stack { kind: Text, value: Denomination, count: Size }
 
-pub data Sale { basket: List<Item>, wallet: List<Stack> }
+// `forfeit_limit` is the most that the shopper will forfeit on the whole sale.
+pub data Sale { basket: List<Item>, wallet: List<Stack>, forfeit_limit: Cents? = none }
 
 // Why a sale is refused. Passing over a misspelled name would cost the shopper cash.
 pub type Refusal =

@@ -45,6 +45,8 @@ fn best_outcome(market: Market, sale: Sale) -> Outcome {
     }
   }
 
+  // Each way forfeits least for what it leaves owed. So if it's over the limit, all the others are.
+  ways.retain((_, way) => sale.forfeit_limit is not some(limit) or way.forfeited <= limit)
   ways.values().min() else panic("keeping every piece is a way")
 }
 
@@ -97,7 +99,7 @@ fn outcome_of(market: Market, sale: Sale, split: Split) -> Outcome {
 
 // With only the pieces that were handed over, less any one of them, the shopper would pay more.
 fn expect_no_spare_piece(market: Market, sale: Sale, split: Split) {
-  var handed = copy sale
+  var handed = Sale { ..sale, forfeit_limit: none }
   for at, each in split.tenders { handed.wallet[at].count = each.count }
   for at, each in split.tenders {
     if each.count == 0 { continue }
@@ -158,13 +160,54 @@ test "so do these five thousand" {
   for seed in 0..5000 { expect_as_model(u64(seed)) }
 }
 
+// Tries every limit up to the one that makes no difference.
+fn expect_limits_as_model(seed: u64) {
+  var rng = random.new(seed)
+  market = draw_market(edit rng)
+  var sale = draw_sale(edit rng, market)
+  free = tender.split(market, sale)
+  sale.forfeit_limit = free.forfeited()
+  expect tender.split(market, sale) == free
+
+  for limit in 0..free.forfeited() {
+    sale.forfeit_limit = limit
+    best = best_outcome(market, sale)
+    split = tender.split(market, sale)
+    expect outcome_of(market, sale, split) == best and split.is_lowest_cash and split.is_least_waste
+    expect split.cost_of_limit == best.cash - free.cash_due()
+    expect_no_spare_piece(market, sale, split)
+    expect_remainders_last(market, sale, split)
+
+    hurried = tender.split(market, sale, effort: rng.below(1000))
+    expect hurried.forfeited() <= limit
+    expect hurried.cost_of_limit == hurried.cash_due() - free.cash_due()
+    if hurried.is_lowest_cash { expect hurried.cash_due() == best.cash }
+    if hurried.is_lowest_cash and hurried.is_least_waste {
+      expect (hurried.forfeited(), hurried.change()) == (best.forfeited, best.change)
+    }
+
+    expect_no_spare_piece(market, sale, hurried)
+  }
+}
+
+test "any small sale has the least cash within its limit, and wins every tie-break" (seed: u64) {
+  expect_limits_as_model(seed)
+}
+
+test "so do these twenty thousand, with each of their limits" {
+  set_time_limit(120s)
+  for seed in 0..20_000 { expect_limits_as_model(u64(seed)) }
+}
+
 // The counts and the totals, in units, for the sale that this seed draws.
-fn answer_in(unit: Int, seed: Int) -> List<Int> {
+fn answer_in(unit: Int, seed: Int, limit: Int?) -> List<Int> {
   var rng = random.new(u64(seed))
   market = draw_market(edit rng, unit)
-  split = tender.split(market, draw_sale(edit rng, market, unit))
-  totals = [split.cash_due(), split.forfeited(), split.change()]
-  expect split.is_least_waste and totals.all(total => total % unit == 0)
+  var sale = draw_sale(edit rng, market, unit)
+  if limit is some(units) { sale.forfeit_limit = units * unit }
+  split = tender.split(market, sale)
+  totals = [split.cash_due(), split.forfeited(), split.change(), split.cost_of_limit]
+  expect split.is_lowest_cash and split.is_least_waste and totals.all(total => total % unit == 0)
   split.tenders.map(each => Int(each.count)) + totals.map(total => total / unit)
 }
 
@@ -172,5 +215,8 @@ fn answer_in(unit: Int, seed: Int) -> List<Int> {
 test "the same pieces are handed over if every amount is far larger" {
   set_time_limit(120s)
   unit = each(25, max_unit)
-  for seed in 0..2000 { expect answer_in(unit, seed) == answer_in(1, seed) }
+  limit: Int? = each(none, 0, 1)
+  for seed in 0..2000 {
+    expect answer_in(unit, seed, limit) == answer_in(1, seed, limit)
+  }
 }

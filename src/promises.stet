@@ -100,6 +100,19 @@ pub spec fn has_lowest_cash(market: Market, sale: Sale, split: Split) -> Bool {
   }
 }
 
+pub spec fn keeps_limit(sale: Sale, split: Split) -> Bool {
+  if sale.forfeit_limit is some(limit) { split.tenders.sum(tender => tender.forfeited) <= limit }
+}
+
+// No way to pay, whatever it forfeits, saves more cash than the limit is said to cost.
+pub spec fn owns_up_to_limit(market: Market, sale: Sale, split: Split) -> Bool {
+  every rival: List<Payment> {
+    if is_possible(market, sale, rival) {
+      split.cash.sum() - split.cost_of_limit <= cash_left_by(sale, rival)
+    }
+  }
+}
+
 // Any way to spend the pieces that are handed over, less one piece from the stack `kept`.
 pub spec fn is_possible_without(
   market: Market,

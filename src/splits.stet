@@ -9,8 +9,8 @@ pub data Split {
   payments: List<Payment>,  // In the order of the stacks, and then of the items.
   cash: List<Cents>,        // The cash due on each item in the basket.
 
-  // Why the cash due can't be less: it's what these goods cost, less the value of every piece in
-  // the wallet that may buy any of them.
+  // Why the cash due can't be less: apart from `cost_of_limit`, it's what these goods cost, less
+  // the value of every piece in the wallet that may buy any of them.
   scarce_goods: Set<Text>,
 
   // Why no piece could have been kept. Each stack that's handed over is in one of these.
@@ -18,6 +18,12 @@ pub data Split {
 
   // False if the search ran out of effort, so that the same cash might do with less forfeited.
   is_least_waste: Bool,
+
+  // How much more cash is due than would be if the sale had no limit on its forfeit.
+  cost_of_limit: Cents = 0,
+
+  // False if the search ran out of effort, so that less cash might do within the limit.
+  is_lowest_cash: Bool = true,
 }
 
 // How many pieces of a stack to hand over, and what becomes of the part that pays for nothing.

@@ -5,25 +5,38 @@ pub module
 import ./audit
 import ./books
 import ./itemize { itemize }
+import ./limit { cover_within }
 import ./market { Market, Refusal, Sale }
 import ./promises {
   accounts_for_each_stack, are_allowed, are_in_order, balances, cashes_in_no_piece, has_lowest_cash,
-  keeps_change_rules, needs_every_piece, pays_each_item, pays_from_each_tender,
+  keeps_change_rules, keeps_limit, needs_every_piece, owns_up_to_limit, pays_each_item,
+  pays_from_each_tender,
 }
 import ./purses { Purses }
 import ./search
 import ./splits { Split }
 
-// Enough to search for about a third of a second.
+// Enough for one search to run for about a third of a second.
 pub const default_effort = 20_000_000
 
 // Says which pieces to hand over, what they pay for, and the cash that's still due.
 //
-// The cash due is always the lowest possible. `effort` only limits the search for the least
-// wasteful way to get there, and the answer's `is_least_waste` is false if it wasn't enough.
+// With no limit on the forfeit, the cash due is always the lowest possible. `effort` only limits
+// the search for the least wasteful way to get there, and the answer's `is_least_waste` is false if
+// it wasn't enough.
+//
+// If that way forfeits more than the sale's limit, two more searches each get as much effort: one
+// for the lowest cash within the limit, which sets `is_lowest_cash`, and one for the least waste.
 pub fn split(market: Market, sale: Sale, effort: Size = default_effort) -> Split fails Refusal {
   claim succeeds == market.accepts(sale)
-  claim if succeeds { has_lowest_cash(market, sale, result) }
+  claim if succeeds and (sale.forfeit_limit is none or result.cost_of_limit == 0) {
+    has_lowest_cash(market, sale, result) and result.is_lowest_cash and result.cost_of_limit == 0
+  }
+
+  claim if succeeds {
+    keeps_limit(sale, result) and owns_up_to_limit(market, sale, result)
+  }
+
   claim if succeeds { are_allowed(market, sale, result.payments) }
   claim if succeeds {
     are_in_order(result.payments) and pays_from_each_tender(result)
@@ -46,10 +59,23 @@ pub fn split(market: Market, sale: Sale, effort: Size = default_effort) -> Split
   }
 
   market.check_sale(sale)
-  purses = Purses(market, sale)
-  answer = itemize(sale, purses, search.choose(purses, purses.everything(), effort))
+  answer = propose(market, sale, effort)
   if not audit.passes(market, sale, answer) { panic("a split failed its audit") }
   proof books.books_balance(market, sale, answer)
   proof books.each_tender_pays(sale, answer)
+  answer
+}
+
+fn propose(market: Market, sale: Sale, effort: Size) -> Split {
+  purses = Purses(market, sale)
+  cheapest = itemize(sale, purses, search.choose(purses, purses.everything(), effort))
+  limit = sale.forfeit_limit else return cheapest
+  if cheapest.forfeited() <= limit { return cheapest }
+
+  // Any handfuls that waste less than the cover's also keep within the limit.
+  cover = cover_within(purses, limit, effort)
+  var answer = itemize(sale, purses, search.choose(purses, cover.handfuls, effort))
+  answer.cost_of_limit = answer.cash_due() - cheapest.cash_due()
+  answer.is_lowest_cash = cover.is_most
   answer
 }

@@ -1,0 +1,121 @@
+// Finds handfuls that cover as much as they can without forfeiting more than a limit.
+//
+// A flow can't settle that, so it's a branch and bound with a limit on its work. It only ever holds
+// handfuls that keep within the limit, so stopping early can cost cash, but never breaks the limit.
+//
+// Only the no-change purses are searched. The others forfeit nothing and are spent last, so they're
+// taken whole, and it's left to `search.choose` to put back what's spare.
+import ./coverage { unlimited }
+import ./money { Cents }
+import ./purses { Handful, Purse, Purses, totals }
+import ./search { Effort, OutOfEffort, options_for }
+
+// A handful from each purse, and whether the search got far enough to know that none cover more.
+pub data Cover { handfuls: List<Handful>, is_most: Bool }
+
+// Where the handfuls that have been taken so far leave things.
+data Standing {
+  covered: Int = 0,
+  allowance: Int,  // What may still be forfeited.
+  reach: Int,      // What would be covered with the whole of every later purse.
+}
+
+// `taken` has the position among its options of the handful that's being tried from each purse.
+type Search {
+  purses: read Purses,
+  full: List<Int>,
+  no_change_count: Size,
+  effort: Effort,
+  options: List<List<Handful>> = [],
+  taken: List<Size> = [],
+  best: List<Handful>,
+  best_covered: Int,
+}
+
+pub fn cover_within(purses: Purses, limit: Cents, effort: Size) -> Cover {
+  full = totals(purses.everything())
+  start = first_fit(purses, limit)
+  var search = Search {
+    purses,
+    full,
+    no_change_count: purses.all.count(purse => not purse.rules.gives_change),
+    effort: Effort { left: effort },
+    best_covered: purses.coverage.covered(totals(start)),
+    best: start,
+  }
+
+  var is_most = true
+  search.visit(Standing { allowance: limit, reach: purses.coverage.covered(full) }) catch _ {
+    is_most = false
+  }
+
+  Cover { handfuls: search.best, is_most }
+}
+
+// A fair answer that takes no effort. Each no-change purse in turn gives all that it can.
+fn first_fit(purses: Purses, limit: Cents) -> List<Handful> {
+  var handfuls = purses.everything()
+  var amounts = List.filled(handfuls.size, 0), covered = 0, allowance: Int = limit
+  for at, purse in purses.all {
+    if purse.rules.gives_change { continue }
+    amounts[at] = unlimited
+    payable = purses.coverage.covered(amounts) - covered
+    handfuls[at] = largest_first(purse, payable, allowance)
+    amounts[at] = handfuls[at].total
+    covered += min(amounts[at], payable)
+    allowance -= max(amounts[at] - payable, 0)
+  }
+
+  handfuls
+}
+
+// Takes pieces until they come to `payable`, and passes over any that would forfeit too much.
+fn largest_first(purse: Purse, payable: Int, allowance: Int) -> Handful {
+  var handful = Handful { counts: List.filled(purse.stacks.size, 0), total: 0 }
+  for at, stack in purse.stacks {
+    left = payable - handful.total
+    if left <= 0 { break }
+    count = min(stack.count, min(left.ceil_div(stack.value), (left + allowance) / stack.value))
+    handful.counts[at] = count
+    handful.total += count * stack.value
+  }
+
+  handful
+}
+
+// Tries each way to go on from `taken`. Each level spends more effort than there are purses, so the
+// depth is at most the effort's square root.
+fn Search.visit(edit self, standing: Standing) fails OutOfEffort {
+  if standing.reach <= @best_covered { return }
+  at = @taken.size
+  if at == @no_change_count {
+    for purse, index in @taken { @best[purse] = @options[purse][index] }
+    @best_covered = standing.reach
+    return
+  }
+
+  if at == @options.size { @options.push(options_for(@purses, at, edit @effort)) }
+  earlier = List.filled_by(at, purse => @options[purse][@taken[purse]].total)
+  without = @effort.covered(@purses, earlier + [0] + @full[at + 1..])
+  alone = earlier + [Int(unlimited)] + List.filled(@full.size - at - 1, 0)
+  payable = @effort.covered(@purses, alone) - standing.covered
+
+  // Of the totals above `payable`, only the first can help, since the rest just forfeit more.
+  over = @options[at].partition_point(handful => handful.total <= payable)
+  for index in reverse 0..min(over + 1, @options[at].size) {
+    total = @options[at][index].total
+    spent = min(total, payable)
+    next = Standing {
+      covered: standing.covered + spent,
+      allowance: standing.allowance - (total - spent),
+      reach: min(standing.reach, without + total),
+    }
+
+    if next.reach <= @best_covered { break }
+    if next.allowance < 0 { continue }
+    @effort.spend(@full.size)
+    @taken.push(index)
+    @visit(next)
+    _ = @taken.pop()
+  }
+}
