@@ -1,7 +1,7 @@
 // Small random markets and sales, in which kinds often overlap and tie, for the other tests.
 import random
 import ./market { Item, Kind, Market, Sale, Stack }
-import ./money { max_cents }
+import ./money { Cents, max_cents }
 
 pub const goods_names: List<Text> = ["0", "1", "2"]
 
@@ -44,6 +44,11 @@ pub fn draw_sale(edit rng: random.Rng, market: Market, unit: Int = 1) -> Sale {
   sale
 }
 
+// Half of the sales have no limit, and the rest have one that's low enough to matter.
+pub fn draw_limit(edit rng: random.Rng, unit: Int = 1) -> Cents? {
+  if rng.below(2) == 0 { none } else { rng.below(3) * unit }
+}
+
 fn typed(cents: Int) -> Text { "{cents / 100}.{(cents % 100).zero_pad(2)}" }
 
 // A drawn kind may buy nothing, which the format can't say, so each also buys goods that no sale
@@ -65,6 +70,7 @@ pub fn sale_text(sale: Sale) -> Text {
     text.add("item {typed(item.price)} {item.goods} {item.name}\n")
   }
 
+  if sale.forfeit_limit is some(limit) { text.add("forfeit-limit {typed(limit)}\n") }
   for stack in sale.wallet {
     text.add("hold {stack.count} {stack.kind} {typed(stack.value)}\n")
   }

@@ -41,6 +41,11 @@ pub fn read_sale(market: Market, text: Str) -> Sale fails BadLine {
       market.check_stack(stack) catch refusal { fail Mistake { message: refusal.text() } }
       sale.wallet.push(stack)
     }
+    ["forfeit-limit", amount] => {
+      if sale.forfeit_limit is not none { fail Mistake { message: "the sale already has a limit" } }
+      sale.forfeit_limit = read_amount(amount)
+    }
+    ["forfeit-limit", ..] => fail Mistake { message: `expected "forfeit-limit AMOUNT"` }
     else => fail Mistake { message: `expected "item PRICE GOODS NAME" or "hold COUNT KIND VALUE"` }
   })
 

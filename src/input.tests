@@ -114,6 +114,24 @@ test "a mistake in a sale is reported with its line" {
   expect sale_mistake(each("item 1", "hold 1 match", "hold 1 match 2 2")).starts_with("expected")
 }
 
+test "a limit can be on any line, is written like a price, and can be 0" {
+  market = farmers_market()
+  expect read_sale(market, "item 1 soap").forfeit_limit is none
+  expect read_sale(market, "forfeit-limit $1.5\nitem 1 soap").forfeit_limit == 150
+  expect read_sale(market, "item 1 soap\nforfeit-limit 0").forfeit_limit == 0
+}
+
+test "a limit needs one good amount, and can't be given twice" {
+  expect sale_mistake(each("forfeit-limit", "forfeit-limit 1 each", "forfeit-limit 1 # note"))
+    == `expected "forfeit-limit AMOUNT"`
+  expect sale_mistake("forfeit-limit {each("-1", "0.001", "none", "40000000.01")}")
+    .contains("isn't an amount")
+  expect read_sale(farmers_market(), "forfeit-limit 0\n\nforfeit-limit 0") fails BadLine {
+    number: 3,
+    ..,
+  }
+}
+
 test "names are matched with their case" {
   expect market_mistake("kind Match no-change 5 buys dairy") == "accepted"
   expect market_mistake("kind a no-change 5 buys Dairy") == `the market has no goods called "Dairy"`

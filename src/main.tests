@@ -1,7 +1,7 @@
 // These tests run the real main on a simulated machine.
 import random
 import server/scenarios { CommandResult, run_command, write_file }
-import ./draws { draw_market, draw_sale, draw_unit, rules_text, sale_text }
+import ./draws { draw_limit, draw_market, draw_sale, draw_unit, rules_text, sale_text }
 
 const example_rules: [u8] = embed "../examples/rules.txt"
 const example_sale: [u8] = embed "../examples/sale.txt"
@@ -43,11 +43,95 @@ test "a sale from standard input gets a receipt" with scenarios {
   })
 }
 
+const five_kinds = """
+  goods produce dairy bread honey crafts
+  kind match no-change 2 buys produce
+  kind senior no-change 5 buys produce honey
+  kind wic no-change 5 buys produce dairy
+  kind bakery no-change 3 buys bread
+  kind health gives-change 5 buys produce dairy
+  """
+
+fn expect_receipt(sale: Str, expected: Str) {
+  with_tool(() => {
+    write_file("rules", five_kinds)
+    expect run_command("rules", input: sale) == CommandResult { stdout: expected }
+  })
+}
+
+test "a limit keeps a voucher back, and the receipt says what that costs" with scenarios {
+  sale = "item 5.05 produce Peaches\nhold 2 senior 5.00\nforfeit-limit 1.00\n"
+  expect_receipt(sale, """
+    Hand over 1 x $5.00 senior   $5.00
+      for Peaches                $5.00
+
+    Pay in cash                  $0.05
+      for Peaches                $0.05
+
+    Basket                       $5.05
+    Paid by vouchers and tokens  $5.00
+    Forfeited                    $0.00
+    Change to give back          $0.00
+    Cash due                     $0.05
+      because of the limit       $0.05
+
+    """)
+}
+
+test "a limit can swap a voucher for tokens" with scenarios {
+  sale = """
+    item 6.30 produce Corn
+    hold 1 senior 5.00
+    hold 3 match 2.00
+    forfeit-limit 0.69
+    """
+  expect_receipt(sale, """
+    Hand over 3 x $2.00 match    $6.00
+      for Corn                   $6.00
+
+    Pay in cash                  $0.30
+      for Corn                   $0.30
+
+    Basket                       $6.30
+    Paid by vouchers and tokens  $6.00
+    Forfeited                    $0.00
+    Change to give back          $0.00
+    Cash due                     $0.30
+      because of the limit       $0.30
+
+    """)
+}
+
+test "a limit of nothing still allows change" with scenarios {
+  sale = """
+    item 5.01 produce Apples
+    hold 1 senior 5.00
+    hold 1 health 5.00
+    forfeit-limit 0.00
+    """
+  expect_receipt(sale, """
+    Hand over 1 x $5.00 senior   $5.00
+      for Apples                 $5.00
+
+    Hand over 1 x $5.00 health   $5.00
+      for Apples                 $0.01
+      change                     $4.99
+
+    Basket                       $5.01
+    Paid by vouchers and tokens  $5.01
+    Forfeited                    $0.00
+    Change to give back          $4.99
+    Cash due                     $0.00
+
+    """)
+}
+
 test "a drawn sale that's typed in gets the library's receipt" (seed: u64) with scenarios {
   var rng = random.new(seed)
   unit = draw_unit(edit rng)
   market = draw_market(edit rng, unit)
-  sale = draw_sale(edit rng, market, unit)
+  var sale = draw_sale(edit rng, market, unit)
+  sale.forfeit_limit = draw_limit(edit rng, unit)
   with_tool(() => {
     write_file("rules", rules_text(market))
     expect run_command("rules", input: sale_text(sale))
@@ -59,6 +143,8 @@ test "each kind of failure has its message and its exit code" with scenarios {
   with_tool(() => {
     expect run_command("rules", input: "\nhold 1 match 5")
       == refused(1, "sale, line 2: match doesn't come in $5.00")
+    expect run_command("rules", input: "forfeit-limit 1.00\nitem 5.05 produce\nforfeit-limit 1.00")
+      == refused(1, "sale, line 3: the sale already has a limit")
     expect run_command("rules", input: "item 40000000 bread\nitem 0.01 bread")
       == refused(1, "the basket comes to more than $40,000,000.00")
 

@@ -10,6 +10,9 @@ import ./splits { Split }
 const cut_short_note =
   "The cash due is the lowest possible, but other pieces might forfeit less or need less change.\n"
 
+const unsure_cash_note =
+  "The forfeit is within the limit, but other pieces might leave less cash due.\n"
+
 // In bytes. It's more than any line of a till or a screen, so amounts couldn't line up anyway.
 const longest_aligned_label = 200
 
@@ -17,6 +20,7 @@ const longest_aligned_label = 200
 pub fn receipt(sale: Sale, split: Split) -> Text {
   rows = tender_rows(sale, split) + cash_rows(sale, split) + total_rows(sale, split)
   text = lay_out(rows)
+  if not split.is_lowest_cash { return "{text}\n{unsure_cash_note}" }
   if split.is_least_waste { text } else { "{text}\n{cut_short_note}" }
 }
 
@@ -68,11 +72,16 @@ fn cash_rows(sale: Sale, split: Split) -> List<List<Text>> {
 }
 
 fn total_rows(sale: Sale, split: Split) -> List<List<Text>> {
-  [
+  var rows: List<List<Text>> = [
     row("Basket", sale.basket.sum(item => item.price)),
     row("Paid by vouchers and tokens", split.payments.sum(payment => payment.amount)),
     row("Forfeited", split.forfeited()),
     row("Change to give back", split.change()),
     row("Cash due", split.cash_due()),
   ]
+  if split.cost_of_limit > 0 {
+    rows.push(row("  because of the limit", split.cost_of_limit))
+  }
+
+  rows
 }

@@ -1,5 +1,5 @@
 import random
-import ./draws { draw_market, draw_sale, draw_unit }
+import ./draws { draw_limit, draw_market, draw_sale, draw_unit }
 import ./samples { farmers_market, item, sale, stack }
 import ./tender
 
@@ -26,6 +26,18 @@ test "a receipt says when the search was cut short" {
   shopper = sale([item("honey", 800)], [stack(1, "senior", 500), stack(3, "senior", 300)])
   hurried = tender.split(farmers_market(), shopper, effort: 0)
   expect receipt(shopper, hurried).ends_with("$0.00\n\n{cut_short_note}")
+}
+
+test "a receipt has just one warning when the cash may not be the lowest within the limit" {
+  var shopper = sale([item("honey", 650)], [stack(1, "senior", 500), stack(3, "senior", 300)])
+  shopper.forfeit_limit = 0
+  expect receipt(shopper, tender.split(farmers_market(), shopper, effort: 0)).ends_with("""
+    Cash due                     $1.50
+      because of the limit       $1.50
+
+    The forfeit is within the limit, but other pieces might leave less cash due.
+
+    """)
 }
 
 // A printed line, as the cashier reads it.
@@ -68,7 +80,14 @@ fn expect_to_add_up(shopper: Sale, paragraphs: [List<Line>]) {
     expect total_of(lines, "  for {bought.name}") == bought.price
   }
 
-  [basket, paid, forfeited, change, cash] = paragraphs[body.size] else panic("it has five totals")
+  totals = paragraphs[body.size]
+  [basket, paid, forfeited, change, cash, ..] = totals else panic("it has five totals")
+  if shopper.forfeit_limit is some(limit) {
+    expect forfeited.cents <= limit and total_of(totals, "  because of the limit") <= cash.cents
+  } else {
+    expect totals.size == 5
+  }
+
   expect basket.cents == total_of(lines, "  for ")
   expect forfeited.cents == total_of(lines, "  forfeited")
   expect change.cents == total_of(lines, "  change")
@@ -109,6 +128,10 @@ fn expected_paragraphs(shopper: Sale, split: Split) -> List<List<Line>> {
     Line { label: "Change to give back", cents: split.tenders.sum(it => it.change) },
     Line { label: "Cash due", cents: split.cash.sum() },
   ])
+  if split.cost_of_limit > 0 {
+    body[body.size - 1].push(Line { label: "  because of the limit", cents: split.cost_of_limit })
+  }
+
   body
 }
 
@@ -116,12 +139,16 @@ fn expect_true_receipt(seed: u64) {
   var rng = random.new(seed)
   unit = draw_unit(edit rng)
   market = draw_market(edit rng, unit)
-  shopper = draw_sale(edit rng, market, unit)
-  split = tender.split(market, shopper, effort: rng.below(4000))
+  var shopper = draw_sale(edit rng, market, unit)
+  effort = rng.below(4000)
+  shopper.forfeit_limit = draw_limit(edit rng, unit)
+  split = tender.split(market, shopper, effort)
 
   text = receipt(shopper, split)
-  expect text.ends_with(cut_short_note) == not split.is_least_waste
-  paragraphs = read_paragraphs(text.trim_suffix("\n{cut_short_note}"))
+  expect text.ends_with(unsure_cash_note) == not split.is_lowest_cash
+  expect text.ends_with(cut_short_note) == (split.is_lowest_cash and not split.is_least_waste)
+  note = if split.is_lowest_cash { cut_short_note } else { unsure_cash_note }
+  paragraphs = read_paragraphs(text.trim_suffix("\n{note}"))
   expect_to_add_up(shopper, paragraphs)
   expect paragraphs == expected_paragraphs(shopper, split)
 }
@@ -130,9 +157,9 @@ test "the printed lines of any small sale add up, and agree with its split" (see
   expect_true_receipt(seed)
 }
 
-test "so do those of these three thousand" {
+test "so do those of these six thousand" {
   set_time_limit(120s)
-  for seed in 0..3000 { expect_true_receipt(u64(seed)) }
+  for seed in 0..6000 { expect_true_receipt(u64(seed)) }
 }
 
 test "names of any length are printed whole, and no line has much padding" (seed: u64) {
