@@ -20,11 +20,16 @@ data Standing {
   reach: Int,      // What would be covered with the whole of every later purse.
 }
 
+// How much the kinds that give change add to what's covered. They add the most with no other
+// pieces, and the least with all of them.
+data ChangeKinds { add_most: Int, add_least: Int }
+
 // `taken` has the position among its options of the handful that's being tried from each purse.
 type Search {
   purses: read Purses,
   full: List<Int>,
   no_change_count: Size,
+  change_kinds: ChangeKinds,
   effort: Effort,
   options: List<List<Handful>> = [],
   taken: List<Size> = [],
@@ -34,21 +39,26 @@ type Search {
 
 pub fn cover_within(purses: Purses, limit: Cents, effort: Size) -> Cover {
   full = totals(purses.everything())
+  reach = purses.coverage.covered(full)
+  no_change_count = purses.all.count(purse => not purse.rules.gives_change)
+  only_change = List.filled(no_change_count, 0) + full[no_change_count..]
+  only_no_change = full[..no_change_count] + List.filled(full.size - no_change_count, 0)
   start = first_fit(purses, limit)
   var search = Search {
     purses,
     full,
-    no_change_count: purses.all.count(purse => not purse.rules.gives_change),
+    no_change_count,
+    change_kinds: ChangeKinds {
+      add_most: purses.coverage.covered(only_change),
+      add_least: reach - purses.coverage.covered(only_no_change),
+    },
     effort: Effort { left: effort },
     best_covered: purses.coverage.covered(totals(start)),
     best: start,
   }
 
   var is_most = true
-  search.visit(Standing { allowance: limit, reach: purses.coverage.covered(full) }) catch _ {
-    is_most = false
-  }
-
+  search.visit(Standing { allowance: limit, reach }) catch _ { is_most = false }
   Cover { handfuls: search.best, is_most }
 }
 
@@ -94,6 +104,7 @@ fn Search.visit(edit self, standing: Standing) fails OutOfEffort {
     return
   }
 
+  if @least_forfeit_to_win(standing) > standing.allowance { return }
   if at == @options.size { @options.push(options_for(@purses, at, edit @effort)) }
   earlier = List.filled_by(at, purse => @options[purse][@taken[purse]].total)
   without = @effort.covered(@purses, earlier + [0] + @full[at + 1..])
@@ -118,4 +129,14 @@ fn Search.visit(edit self, standing: Standing) fails OutOfEffort {
     @visit(next)
     _ = @taken.pop()
   }
+}
+
+// The later no-change purses only make multiples of their common step. So with whole dollars, the
+// next total that would beat the best may well be more than they can spend.
+fn Search.least_forfeit_to_win(self, standing: Standing) -> Int {
+  var step = 0
+  for purse in @purses.all[@taken.size..@no_change_count] { step = step.gcd(purse.step) }
+  needed = @best_covered + 1 - standing.covered - @change_kinds.add_most
+  payable = standing.reach - standing.covered - @change_kinds.add_least
+  max(needed, 0).round_up(step) - payable
 }

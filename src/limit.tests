@@ -1,5 +1,7 @@
-import ./market { Item, Sale, Stack }
-import ./samples { farmers_market, item, stack }
+import random
+import ./market { Item, Kind, Market, Sale, Stack }
+import ./money { Denomination, max_cents }
+import ./samples { farmers_market, item, stack, with_change }
 import ./splits { Split }
 import ./tender { default_effort }
 
@@ -52,4 +54,63 @@ test "with no effort the limit is still kept, and the answer says that less cash
 
   answer = limited(0, [item("honey", 650)], wallet)
   expect (answer.cash_due(), answer.forfeited(), answer.is_lowest_cash) == (50, 0, true)
+}
+
+test "whole dollars aren't searched for the odd cents that they can't make" {
+  wallet: List<Stack> = [stack(1 << 56, "match", 100), stack(1 << 56, "snap", 100)]
+  answer = limited(49, [item("produce", max_cents - 50)], wallet, effort: 0)
+  expect (answer.cash_due(), answer.is_lowest_cash) == (50, true)
+}
+
+test "nor are they when a voucher that gives change can only buy other goods" {
+  wallet: List<Stack> = [stack(99, "senior", 300), stack(99, "snap", 100), stack(1, "health", 500)]
+  var market = farmers_market()
+  market.kinds["health"] = with_change([500], ["soap"])
+  sale = Sale { basket: [item("honey", 9037), item("soap", 250)], wallet, forfeit_limit: 0 }
+  answer = tender.split(market, sale, effort: 0)
+  expect (answer.cash_due(), answer.is_lowest_cash) == (37, true)
+}
+
+// Five kinds that each buy any goods at all, and come in up to three of these values.
+fn ordinary_market(edit rng: random.Rng, values: [Denomination]) -> Market {
+  goods = List.filled_by(3 + rng.below(6), number => "{number}")
+  var market = Market { goods: Set.of(goods), kinds: Map() }
+  tenths = 3 + rng.below(6)
+  for number in 0..5 {
+    buys = Set.of(goods.filter(_ => rng.below(10) < tenths))
+    denominations = Set.of(List.filled_by(1 + rng.below(3), _ => values[rng.below(values.size)]))
+    market.kinds["{number}"] = Kind { denominations, buys, gives_change: rng.below(6) == 0 }
+  }
+
+  market
+}
+
+// A dozen items, and about $20 of each kind.
+fn ordinary_sale(edit rng: random.Rng, market: Market) -> Sale {
+  var sale = Sale { basket: [], wallet: [] }
+  spread = 400 + rng.below(1400)
+  for _ in 0..12 {
+    sale.basket.push(item("{rng.below(market.goods.size)}", 100 + rng.below(spread)))
+  }
+
+  for name, kind in market.kinds {
+    for value in kind.denominations {
+      worth = (1400 + rng.below(1600)) / kind.denominations.size
+      sale.wallet.push(stack(max(worth / value, 1), name, value))
+    }
+  }
+
+  sale
+}
+
+test "the lowest cash is known for thousands of ordinary sales, at markets of all sorts" {
+  set_time_limit(120s)
+  values: List<Denomination> = each([100], [100, 200, 300, 400, 500, 1000], [25, 50, 100, 200, 500])
+  var rng = random.new(1)
+  for _ in 0..2000 {
+    market = ordinary_market(edit rng, values)
+    var sale = ordinary_sale(edit rng, market)
+    sale.forfeit_limit = rng.below(2) * rng.below(100)
+    expect tender.split(market, sale).is_lowest_cash
+  }
 }
