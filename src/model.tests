@@ -1,8 +1,8 @@
 // Compares `split` with a model that tries every way to spend every piece, on small sales.
 import random
-import ./draws { draw_market, draw_sale, goods_names, max_unit }
-import ./market { Kind, Market, Sale }
-import ./splits { Split }
+import ./draws { draw_limit, draw_market, draw_sale, goods_names, max_unit }
+import ./market { Item, Kind, Market, Sale }
+import ./splits { Room, Split }
 import ./tender
 
 // The lower the better, with the fields in order of importance. The arrays are indexed by `rank`.
@@ -33,9 +33,13 @@ fn rank(market: Market, name: Str) -> Int {
   keys.count(key => key < keys[at])
 }
 
+fn owed_in(sale: Sale) -> List<Int> {
+  goods_names.map(goods => sale.basket.filter(item => item.goods == goods).sum(item => item.price))
+}
+
 // Takes the pieces one at a time. Each is kept, or pays any amounts toward goods that it may buy.
 fn best_outcome(market: Market, sale: Sale) -> Outcome {
-  owed = goods_names.map(goods => sale.basket.filter(item => item.goods == goods).sum(i => i.price))
+  owed = owed_in(sale)
   var ways: Ways = Map()
   ways[(owed[0], owed[1], owed[2])] = Outcome { cash: owed.sum() }
   for stack in sale.wallet {
@@ -197,6 +201,65 @@ test "any small sale has the least cash within its limit, and wins every tie-bre
 test "so do these twenty thousand, with each of their limits" {
   set_time_limit(120s)
   for seed in 0..20_000 { expect_limits_as_model(u64(seed)) }
+}
+
+// Whether the split's pieces and cash can pay for this sale with just the split's change. Every
+// piece is handed over, and pays any amounts toward goods that it may buy.
+fn could_pay_alike(market: Market, sale: Sale, split: Split) -> Bool {
+  owed = owed_in(sale)
+  var ways = Set.of([(owed[0], owed[1], owed[2], 0)])
+  for at, stack in sale.wallet {
+    kind = market.kinds.get(stack.kind) else panic("the sale was drawn from the market")
+    value = split.tenders[at].count * stack.value
+    most = goods_names.map(goods => if kind.buys.has(goods) { value } else { 0 })
+    var next = Set<(Int, Int, Int, Int)>()
+    for (a, b, c, change) in ways {
+      for to_a in 0..=min(a, most[0]) {
+        for to_b in 0..=min(min(b, most[1]), value - to_a) {
+          for to_c in 0..=min(min(c, most[2]), value - to_a - to_b) {
+            back = if kind.gives_change { value - to_a - to_b - to_c } else { 0 }
+            next.add((a - to_a, b - to_b, c - to_c, change + back))
+          }
+        }
+      }
+    }
+
+    ways = next
+  }
+
+  ways.any(((a, b, c, change)) => a + b + c == split.cash_due() and change == split.change())
+}
+
+// Tries adding every amount of each category, up to one that's more than all of the excess.
+fn expect_rooms_as_model(seed: u64) {
+  var rng = random.new(seed)
+  market = draw_market(edit rng)
+  var sale = draw_sale(edit rng, market)
+  sale.forfeit_limit = draw_limit(edit rng)
+  split = tender.split(market, sale, effort: rng.below(4000))
+
+  var rooms = List<Room>()
+  for goods in goods_names {
+    fitting = List.filled_by(split.forfeited() + split.change() + 1, at => at + 1).filter(price => {
+      larger = Sale { ..sale, basket: sale.basket + [Item { name: "more", goods, price }] }
+      could_pay_alike(market, larger, split)
+    })
+
+    // Anything less than the room fits too.
+    expect fitting == List.filled_by(fitting.size, at => at + 1)
+    if fitting.last() is some(amount) { rooms.push(Room { goods, amount }) }
+  }
+
+  expect split.rooms == rooms
+}
+
+test "any small sale has room for just what its pieces could also pay for" (seed: u64) {
+  expect_rooms_as_model(seed)
+}
+
+test "so do these ten thousand" {
+  set_time_limit(120s)
+  for seed in 0..10_000 { expect_rooms_as_model(u64(seed)) }
 }
 
 // The counts and the totals, in units, for the sale that this seed draws.

@@ -24,6 +24,9 @@ pub data Split {
 
   // False if the search ran out of effort, so that less cash might do within the limit.
   is_lowest_cash: Bool = true,
+
+  // One for each category that has any room, in the order of the market's goods.
+  rooms: List<Room> = [],
 }
 
 // How many pieces of a stack to hand over, and what becomes of the part that pays for nothing.
@@ -35,6 +38,10 @@ pub data Payment { stack: Size, item: Size, amount: Cents }
 // Without one piece from any of these stacks, these goods would cost more than the cash due and
 // all the pieces that are still handed over and may buy any of them.
 pub data Need { goods: Set<Text>, stacks: List<Size> }
+
+// The most of these goods alone that could be added to the basket, and paid for with the same
+// pieces and the same cash, with the same change.
+pub data Room { goods: Text, amount: Cents }
 
 pub fn Split.cash_due(self) -> Int { @cash.sum() }
 

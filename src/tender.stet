@@ -13,6 +13,7 @@ import ./promises {
   pays_from_each_tender,
 }
 import ./purses { Purses }
+import ./rooms { add_rooms }
 import ./search
 import ./splits { Split }
 
@@ -59,7 +60,8 @@ pub fn split(market: Market, sale: Sale, effort: Size = default_effort) -> Split
   }
 
   market.check_sale(sale)
-  answer = propose(market, sale, effort)
+  var answer = propose(market, sale, effort)
+  add_rooms(market, sale, edit answer)
   if not audit.passes(market, sale, answer) { panic("a split failed its audit") }
   proof books.books_balance(market, sale, answer)
   proof books.each_tender_pays(sale, answer)
