@@ -2,6 +2,7 @@
 import random
 import server/scenarios { CommandResult, run_command, write_file }
 import ./draws { draw_limit, draw_market, draw_sale, draw_unit, rules_text, sale_text }
+import ./market { Market }
 
 const example_rules: [u8] = embed "../examples/rules.txt"
 const example_sale: [u8] = embed "../examples/sale.txt"
@@ -36,6 +37,11 @@ test "a sale from standard input gets a receipt" with scenarios {
     Forfeited                    $0.50
     Change to give back          $0.00
     Cash due                     $2.00
+
+    Room for more produce        $0.50
+      or dairy                   $0.50
+      or bread                   $0.50
+      or honey                   $0.50
 
     """
   with_tool(() => {
@@ -126,16 +132,128 @@ test "a limit of nothing still allows change" with scenarios {
     """)
 }
 
+test "a receipt that forfeits says what more would cost nothing" with scenarios {
+  sale = "item 5.05 produce Peaches\nhold 2 senior 5.00\n"
+  expect_receipt(sale, """
+    Hand over 2 x $5.00 senior   $10.00
+      for Peaches                 $5.05
+      forfeited                   $4.95
+
+    Basket                        $5.05
+    Paid by vouchers and tokens   $5.05
+    Forfeited                     $4.95
+    Change to give back           $0.00
+    Cash due                      $0.00
+
+    Room for more produce         $4.95
+      or honey                    $4.95
+
+    """)
+}
+
+test "a forfeit of just the limit is allowed, and has its room" with scenarios {
+  sale = """
+    item 6.30 produce Corn
+    hold 1 senior 5.00
+    hold 3 match 2.00
+    forfeit-limit 0.70
+    """
+  expect_receipt(sale, """
+    Hand over 1 x $5.00 senior   $5.00
+      for Corn                   $4.30
+      forfeited                  $0.70
+
+    Hand over 1 x $2.00 match    $2.00
+      for Corn                   $2.00
+
+    Basket                       $6.30
+    Paid by vouchers and tokens  $6.30
+    Forfeited                    $0.70
+    Change to give back          $0.00
+    Cash due                     $0.00
+
+    Room for more produce        $0.70
+      or honey                   $0.70
+
+    """)
+}
+
+test "the limit is on the whole sale, and there's no room for what cash pays for" with scenarios {
+  sale = """
+    forfeit-limit $1
+    item 3.40 produce Kale
+    item 2.30 bread Rolls
+    item 4.00 crafts Soap
+    hold 2 match 2.00
+    hold 1 bakery 3.00
+    """
+  expect_receipt(sale, """
+    Hand over 1 x $2.00 match    $2.00
+      for Kale                   $2.00
+
+    Hand over 1 x $3.00 bakery   $3.00
+      for Rolls                  $2.30
+      forfeited                  $0.70
+
+    Pay in cash                  $5.40
+      for Kale                   $1.40
+      for Soap                   $4.00
+
+    Basket                       $9.70
+    Paid by vouchers and tokens  $4.30
+    Forfeited                    $0.70
+    Change to give back          $0.00
+    Cash due                     $5.40
+      because of the limit       $1.40
+
+    Room for more bread          $0.70
+
+    """)
+}
+
+test "pieces swap what they pay for to make room" with scenarios {
+  sale = """
+    item 3.00 produce Beets
+    item 4.00 honey Honey
+    hold 1 senior 5.00
+    hold 1 wic 5.00
+    """
+  expect_receipt(sale, """
+    Hand over 1 x $5.00 senior   $5.00
+      for Beets                  $1.00
+      for Honey                  $4.00
+
+    Hand over 1 x $5.00 wic      $5.00
+      for Beets                  $2.00
+      forfeited                  $3.00
+
+    Basket                       $7.00
+    Paid by vouchers and tokens  $7.00
+    Forfeited                    $3.00
+    Change to give back          $0.00
+    Cash due                     $0.00
+
+    Room for more produce        $3.00
+      or dairy                   $3.00
+      or honey                   $1.00
+
+    """)
+}
+
 test "a drawn sale that's typed in gets the library's receipt" (seed: u64) with scenarios {
   var rng = random.new(seed)
   unit = draw_unit(edit rng)
   market = draw_market(edit rng, unit)
   var sale = draw_sale(edit rng, market, unit)
   sale.forfeit_limit = draw_limit(edit rng, unit)
+
+  // The typed rules have one more category, which has room like any other.
+  var typed = Market { goods: Set.of(["unsold"] + market.goods.keys()), kinds: market.kinds }
+  for _, edit kind in typed.kinds { kind.buys.add("unsold") }
   with_tool(() => {
     write_file("rules", rules_text(market))
     expect run_command("rules", input: sale_text(sale))
-      == CommandResult { stdout: receipt(sale, tender.split(market, sale)) }
+      == CommandResult { stdout: receipt(sale, tender.split(typed, sale)) }
   })
 }
 

@@ -19,7 +19,7 @@ const longest_aligned_label = 200
 // `split` has to be the answer for this sale.
 pub fn receipt(sale: Sale, split: Split) -> Text {
   rows = tender_rows(sale, split) + cash_rows(sale, split) + total_rows(sale, split)
-  text = lay_out(rows)
+  text = lay_out(rows + room_rows(split))
   if not split.is_lowest_cash { return "{text}\n{unsure_cash_note}" }
   if split.is_least_waste { text } else { "{text}\n{cut_short_note}" }
 }
@@ -83,5 +83,12 @@ fn total_rows(sale: Sale, split: Split) -> List<List<Text>> {
     rows.push(row("  because of the limit", split.cost_of_limit))
   }
 
+  rows
+}
+
+fn room_rows(split: Split) -> List<List<Text>> {
+  [first, ..] = split.rooms else return []
+  var rows: List<List<Text>> = [[], row("Room for more {first.goods}", first.amount)]
+  for room in split.rooms[1..] { rows.push(row("  or {room.goods}", room.amount)) }
   rows
 }

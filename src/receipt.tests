@@ -1,6 +1,7 @@
 import random
 import ./draws { draw_limit, draw_market, draw_sale, draw_unit }
-import ./samples { farmers_market, item, sale, stack }
+import ./money { max_cents }
+import ./samples { farmers_market, item, no_change, sale, stack }
 import ./tender
 
 test "change is shown under its voucher, and isn't taken off the cash due" {
@@ -25,7 +26,14 @@ test "change is shown under its voucher, and isn't taken off the cash due" {
 test "a receipt says when the search was cut short" {
   shopper = sale([item("honey", 800)], [stack(1, "senior", 500), stack(3, "senior", 300)])
   hurried = tender.split(farmers_market(), shopper, effort: 0)
-  expect receipt(shopper, hurried).ends_with("$0.00\n\n{cut_short_note}")
+  expect receipt(shopper, hurried).ends_with("""
+    Cash due                     $0.00
+
+    Room for more produce        $1.00
+      or honey                   $1.00
+
+    {cut_short_note}
+    """)
 }
 
 test "a receipt has just one warning when the cash may not be the lowest within the limit" {
@@ -67,7 +75,8 @@ fn total_of(lines: [Line], label_start: Str) -> Int {
 
 // What a shopper could check with the receipt and the price tags, and no sight of the split.
 fn expect_to_add_up(shopper: Sale, paragraphs: [List<Line>]) {
-  body = paragraphs[..paragraphs.size - 1]
+  end = paragraphs.find_where(lines => lines[0].label == "Basket") else panic("it has totals")
+  body = paragraphs[..end]
   for lines in body {
     expect lines[0].cents == lines[1..].sum(line => line.cents)
     if lines[0].label.words().list() is ["Hand", "over", count, "x", value, _] {
@@ -94,6 +103,7 @@ fn expect_to_add_up(shopper: Sale, paragraphs: [List<Line>]) {
   expect cash.cents == total_of(lines, "Pay in cash")
   expect paid.cents + cash.cents == basket.cents
   expect paid.cents + forfeited.cents + change.cents == total_of(lines, "Hand over")
+  for rooms in paragraphs[end + 1..] { expect rooms.all(room => 0 < room.cents <= forfeited.cents) }
 }
 
 // What the receipt should say. This looks each amount up, so it needs no order of the payments.
@@ -132,6 +142,13 @@ fn expected_paragraphs(shopper: Sale, split: Split) -> List<List<Line>> {
     body[body.size - 1].push(Line { label: "  because of the limit", cents: split.cost_of_limit })
   }
 
+  var rooms = List<Line>()
+  for at, room in split.rooms {
+    lead = if at == 0 { "Room for more" } else { "  or" }
+    rooms.push(Line { label: "{lead} {room.goods}", cents: room.amount })
+  }
+
+  if not rooms.is_empty() { body.push(rooms) }
   body
 }
 
@@ -176,9 +193,24 @@ test "names of any length are printed whole, and no line has much padding" (seed
   expect not text.contains(" ".repeat(250))
 }
 
+test "a category with a long name widens the whole receipt" {
+  var market = farmers_market()
+  market.goods.add("seedlings-and-starts")
+  market.kinds["match"] = no_change([200], ["seedlings-and-starts"])
+  shopper = sale([item("seedlings-and-starts", 150)], [stack(1, "match", 200)])
+  lines = receipt(shopper, tender.split(market, shopper)).lines().map(line => line.size)
+  expect lines.all(size => size == 0 or size == "Room for more seedlings-and-starts  $0.50".size)
+}
+
+test "a forfeit on the largest basket leaves no room, and no blank line" {
+  shopper = sale([item("produce", 100), item("soap", max_cents - 100)], [stack(1, "match", 200)])
+  expect receipt(shopper, tender.split(farmers_market(), shopper))
+    .ends_with("Cash due                     $39,999,999.00\n")
+}
+
 test "two stacks of the same piece add up, and stay apart" {
   shopper = sale([item("produce", 550)], [stack(2, "match", 200), stack(1, "match", 200)])
   paragraphs = read_paragraphs(receipt(shopper, tender.split(farmers_market(), shopper)))
   expect paragraphs.map(lines => lines[0].label)
-    == ["Hand over 2 x $2.00 match", "Hand over 1 x $2.00 match", "Basket"]
+    == ["Hand over 2 x $2.00 match", "Hand over 1 x $2.00 match", "Basket", "Room for more produce"]
 }
