@@ -5,11 +5,12 @@ import ./market { Market, Sale }
 import ./needs { check_needs }
 import ./promises {
   accounts_for_each_stack, are_allowed, are_in_order, cashes_in_no_piece, has_lowest_cash,
-  keeps_change_rules, keeps_limit, needs_every_piece, owns_up_to_limit, paid_from, paid_toward,
-  pays_each_item,
+  has_rooms, keeps_change_rules, keeps_limit, needs_every_piece, owns_up_to_limit, paid_from,
+  paid_toward, pays_each_item,
 }
 import ./spares
 import ./splits { Payment, Split }
+import ./swaps { check_rooms }
 
 pub fn passes(market: Market, sale: Sale, split: Split) -> Bool {
   claim if result and split.cost_of_limit == 0 {
@@ -28,6 +29,7 @@ pub fn passes(market: Market, sale: Sale, split: Split) -> Bool {
   }
 
   claim if result { keeps_change_rules(market, sale, split) }
+  claim if result { has_rooms(market, sale, split) }
   claim if result { needs_every_piece(market, sale, split) } by {
     spares.none_is_spare(market, sale, split)
   }
@@ -44,6 +46,7 @@ pub fn passes(market: Market, sale: Sale, split: Split) -> Bool {
     and check_limit(sale, split)
     and split.cash_due() - split.cost_of_limit == cash_floor(market, sale, split.scarce_goods)
     and check_needs(market, sale, split)
+    and check_rooms(market, sale, split)
 }
 
 fn check_payments(market: Market, sale: Sale, payments: [Payment]) -> Bool {

@@ -1,7 +1,8 @@
 import ./market { Stack }
 import ./money { Cents }
-import ./samples { farmers_market, item, sale, stack }
-import ./splits { Need, Tender }
+import ./samples { farmers_market, item, no_change, sale, stack }
+import ./splits { Need, Room, Share, Swap, Tender }
+import ./tender
 
 fn goods(names: List<Text>) -> Set<Text> { Set.of(names) }
 
@@ -104,6 +105,38 @@ test "extra cash has to be put down to the limit, in a sale that has one" {
 
 test "cash that the limit doesn't raise can't be in doubt" {
   expect not passes_within(each(none, 50), split => split.is_lowest_cash = false)
+}
+
+// Claims room for more goods, with the token paying this much of its produce, and this much freed.
+fn passes_with_room(more: Str, amount: Cents, paid: Cents, freed: (Text, Cents)) -> Bool {
+  passes_after(split => {
+    shares: List<Share> = [Share { kind: "match", goods: "produce", amount: paid }]
+    split.swaps = [Swap { shares, freed: Map.of_pairs([freed]) }]
+    split.rooms = [Room { goods: more, amount, swap: 0 }]
+  })
+}
+
+test "a room has to be paid for out of the forfeit, by a kind that may buy its goods" {
+  expect passes_with_room("produce", 50, 150, ("match", 50))
+  expect not passes_with_room("produce", 51, 150, ("match", each(50, 51)))
+  expect not passes_with_room("produce", 51, 149, ("match", 51))
+  expect not passes_with_room("dairy", 50, 150, (each("match", "health", "snap"), 50))
+}
+
+test "a room needs a swap, which can't pass goods to a kind that may not buy them" {
+  expect not passes_after(split => split.rooms = [Room { goods: "produce", amount: 50, swap: 0 }])
+
+  shopper =
+    sale([item("honey", 100), item("produce", 1)], [stack(1, "snap", 100), stack(1, "match", 200)])
+  var split = tender.split(farmers_market(), shopper)
+  shares = shopper.basket.map(it => Share { kind: "match", goods: it.goods, amount: it.price })
+  split.swaps = [Swap { shares, freed: Map.of_pairs([("snap", Cents(100))]) }]
+  split.rooms = [Room { goods: "bread", amount: 100, swap: 0 }]
+  expect not passes(farmers_market(), shopper, split)
+
+  var lenient = farmers_market()
+  lenient.kinds["match"] = no_change([200], ["produce", "honey"])
+  expect check_rooms(lenient, shopper, split)
 }
 
 // Whether the audit passes these tenders and payments for $3 of produce, with any goods at all as

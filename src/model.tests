@@ -2,7 +2,7 @@
 import random
 import ./draws { draw_limit, draw_market, draw_sale, goods_names, max_unit }
 import ./market { Item, Kind, Market, Sale }
-import ./splits { Room, Split }
+import ./splits { Split }
 import ./tender
 
 // The lower the better, with the fields in order of importance. The arrays are indexed by `rank`.
@@ -238,7 +238,7 @@ fn expect_rooms_as_model(seed: u64) {
   sale.forfeit_limit = draw_limit(edit rng)
   split = tender.split(market, sale, effort: rng.below(4000))
 
-  var rooms = List<Room>()
+  var rooms = List<(Text, Int)>()
   for goods in goods_names {
     fitting = List.filled_by(split.forfeited() + split.change() + 1, at => at + 1).filter(price => {
       larger = Sale { ..sale, basket: sale.basket + [Item { name: "more", goods, price }] }
@@ -247,10 +247,10 @@ fn expect_rooms_as_model(seed: u64) {
 
     // Anything less than the room fits too.
     expect fitting == List.filled_by(fitting.size, at => at + 1)
-    if fitting.last() is some(amount) { rooms.push(Room { goods, amount }) }
+    if fitting.last() is some(amount) { rooms.push((goods, amount)) }
   }
 
-  expect split.rooms == rooms
+  expect split.rooms.map(room => (room.goods, Int(room.amount))) == rooms
 }
 
 test "any small sale has room for just what its pieces could also pay for" (seed: u64) {

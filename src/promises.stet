@@ -3,7 +3,8 @@
 pub module
 
 import ./market { Market, Sale, Stack }
-import ./splits { Payment, Split, Tender }
+import ./money { max_cents }
+import ./splits { Payment, Share, Split, Swap, Tender }
 
 pub spec fn paid_toward(payments: [Payment], item: Int) -> Int {
   payments.sum(payment => if payment.item == item { payment.amount } else { 0 })
@@ -182,5 +183,66 @@ pub spec fn cashes_in_no_piece(market: Market, sale: Sale, split: Split) -> Bool
       range_list(0, sale.wallet.size).sum(at => stand_in_excess(market, sale, split, at, position))
         < sale.wallet[position].value
     }
+  }
+}
+
+pub spec fn is_no_change(market: Market, kind: Str) -> Bool {
+  market.kinds.get(kind) is some(rules) and not rules.gives_change
+}
+
+// The face value that's handed over of this kind, or 0 if it gives change.
+pub spec fn no_change_funds(market: Market, wallet: [Stack], tenders: [Tender], kind: Str) -> Int {
+  stack = wallet.last() else return 0
+  tender = tenders.last() else return 0
+  no_change_funds(market, wallet[..wallet.size - 1], tenders[..tenders.size - 1], kind)
+    + if stack.kind == kind and is_no_change(market, kind) { tender.count * stack.value } else { 0 }
+}
+
+// What all the no-change pieces pay toward this category.
+pub spec fn no_change_paid(market: Market, sale: Sale, payments: [Payment], goods: Str) -> Int {
+  payments.sum(payment => {
+    is_counted = sale.wallet.get(payment.stack) is some(stack)
+      and sale.basket.get(payment.item) is some(item)
+      and is_no_change(market, stack.kind)
+      and item.goods == goods
+    if is_counted { payment.amount } else { 0 }
+  })
+}
+
+pub spec fn shared_from(shares: [Share], kind: Str) -> Int {
+  shares.sum(share => if share.kind == kind { share.amount } else { 0 })
+}
+
+pub spec fn shared_toward(shares: [Share], goods: Str) -> Int {
+  shares.sum(share => if share.goods == goods { share.amount } else { 0 })
+}
+
+// The no-change pieces that are handed over could pay just what they do toward each category,
+// within the rules, and still have what's freed. So the cash and the other pieces needn't change at
+// all.
+pub spec fn is_sound_swap(market: Market, sale: Sale, split: Split, swap: Swap) -> Bool {
+  (every share in swap.shares { market.may_buy(share.kind, share.goods) })
+    and (every goods: Text {
+      shared_toward(swap.shares, goods) == no_change_paid(market, sale, split.payments, goods)
+    })
+    and every kind: Text {
+      shared_from(swap.shares, kind) + (swap.freed.get(kind) else 0)
+        <= no_change_funds(market, sale.wallet, split.tenders, kind)
+    }
+}
+
+// What a swap frees of the kinds that may buy these goods.
+pub spec fn freed_for(market: Market, swap: Swap, goods: Str) -> Int {
+  swap.freed.entry_list()
+    .sum(entry => if market.may_buy(entry.key, goods) { entry.value } else { 0 })
+}
+
+// Each room could be paid for out of money that's forfeited now, and fits in the largest basket.
+pub spec fn has_rooms(market: Market, sale: Sale, split: Split) -> Bool {
+  every room in split.rooms {
+    split.swaps.get(room.swap) is some(swap)
+      and is_sound_swap(market, sale, split, swap)
+      and room.amount <= freed_for(market, swap, room.goods)
+      and sale.basket.sum(item => item.price) + room.amount <= max_cents
   }
 }

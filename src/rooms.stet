@@ -5,7 +5,7 @@
 import ./coverage { Coverage }
 import ./market { Kind, Market, Sale }
 import ./money { Cents, max_cents }
-import ./splits { Room, Split }
+import ./splits { Room, Share, Split, Swap }
 
 // The no-change pieces that are handed over: their value by kind, and what they pay by category.
 data Tokens { funds: Map<Text, Int> = Map(), paid: Map<Text, Cents> = Map() }
@@ -15,12 +15,14 @@ pub fn add_rooms(market: Market, sale: Sale, edit split: Split) {
   if most == 0 { return }
   tokens = Tokens(market, sale, split)
 
-  // Categories that the same kinds may buy have the same room, which saves a flow for each.
-  var by_buyers = Map<List<Bool>, Cents>()
+  // Categories that the same kinds may buy have the same room, so they share one swap.
+  var by_buyers = Map<List<Bool>, Size>()
   for goods in market.goods {
     buyers = tokens.funds.map((kind, _) => market.may_buy(kind, goods))
-    amount = by_buyers.get_or_insert_by(buyers, () => tokens.room_for(market, goods, most))
-    if amount > 0 { split.rooms.push(Room { goods, amount }) }
+    swap: Size = by_buyers.get_or_insert(buyers, split.swaps.size)
+    if swap == split.swaps.size { split.swaps.push(tokens.swap_for(market, goods, most)) }
+    amount = split.swaps[swap].freed.values().sum()
+    if amount > 0 { split.rooms.push(Room { goods, amount, swap }) }
   }
 }
 
@@ -39,8 +41,22 @@ fn Tokens.new(market: Market, sale: Sale, split: Split) -> Tokens {
   tokens
 }
 
-fn Tokens.room_for(self, market: Market, goods: Str, most: Cents) -> Cents {
-  @with_more(market, goods, most).covered(@funds.values()) - @paid.values().sum()
+// The swap that frees the most for these goods, up to `most`.
+fn Tokens.swap_for(self, market: Market, goods: Str, most: Cents) -> Swap {
+  kinds = @funds.keys()
+  room = @with_more(market, goods, most).covered(@funds.values()) - @paid.values().sum()
+
+  // With just the room added, a flow pays for everything. What pays for the room is what's freed.
+  var swap = Swap { shares: [], freed: Map() }, left = room
+  for route in @with_more(market, goods, room).routes(@funds.values()) {
+    kind = kinds[route.payer]
+    freed = if route.goods == goods { min(left, route.amount) } else { 0 }
+    left -= freed
+    if freed > 0 { swap.freed[kind] = freed }
+    swap.shares.push(Share { kind, goods: route.goods, amount: route.amount - freed })
+  }
+
+  swap
 }
 
 // The kinds are the payers, and have all that they pay now to cover, and some more of these goods.

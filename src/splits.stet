@@ -27,6 +27,9 @@ pub data Split {
 
   // One for each category that has any room, in the order of the market's goods.
   rooms: List<Room> = [],
+
+  // How the rooms can be made.
+  swaps: List<Swap> = [],
 }
 
 // How many pieces of a stack to hand over, and what becomes of the part that pays for nothing.
@@ -40,8 +43,15 @@ pub data Payment { stack: Size, item: Size, amount: Cents }
 pub data Need { goods: Set<Text>, stacks: List<Size> }
 
 // The most of these goods alone that could be added to the basket, and paid for with the same
-// pieces and the same cash, with the same change.
-pub data Room { goods: Text, amount: Cents }
+// pieces and the same cash, with the same change. `swap` is a position in the split's swaps.
+pub data Room { goods: Text, amount: Cents, swap: Size }
+
+// Another way for the no-change pieces that are handed over to pay for just what they do. It leaves
+// `freed` unspent, by kind.
+pub data Swap { shares: List<Share>, freed: Map<Text, Cents> }
+
+// What the pieces of one kind would pay toward one category of goods.
+pub data Share { kind: Text, goods: Text, amount: Cents }
 
 pub fn Split.cash_due(self) -> Int { @cash.sum() }
 

@@ -9,7 +9,7 @@ import ./limit { cover_within }
 import ./market { Market, Refusal, Sale }
 import ./promises {
   accounts_for_each_stack, are_allowed, are_in_order, balances, cashes_in_no_piece, has_lowest_cash,
-  keeps_change_rules, keeps_limit, needs_every_piece, owns_up_to_limit, pays_each_item,
+  has_rooms, keeps_change_rules, keeps_limit, needs_every_piece, owns_up_to_limit, pays_each_item,
   pays_from_each_tender,
 }
 import ./purses { Purses }
@@ -49,6 +49,7 @@ pub fn split(market: Market, sale: Sale, effort: Size = default_effort) -> Split
 
   claim if succeeds { keeps_change_rules(market, sale, result) }
   claim if succeeds { needs_every_piece(market, sale, result) }
+  claim if succeeds { has_rooms(market, sale, result) }
 
   // The harms: money appears or vanishes, or a piece or a no-change wallet is turned into cash.
   claim if succeeds { balances(sale, result) }
