@@ -65,7 +65,7 @@ pub fn split(market: Market, sale: Sale, effort: Size = default_effort) -> Split
   add_rooms(market, sale, edit answer)
   if not audit.passes(market, sale, answer) { panic("a split failed its audit") }
   proof books.books_balance(market, sale, answer)
-  proof books.each_tender_pays(sale, answer)
+  proof books.each_tender_pays(sale, answer)  // The audit has no check of its own for this.
   answer
 }
 
