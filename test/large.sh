@@ -21,6 +21,21 @@ expect_line 'Basket $40,000,000.00'
 expect_line 'Forfeited $0.00'
 expect_line 'Cash due $5,000,000.00'
 
+# Thirty cents off that basket are forfeited. There's room up to the largest basket, and no more.
+{ sed 1d sale; echo 'item 199.70 produce'; } > odd
+"$PROGRAM" rules odd > out
+expect_line 'Forfeited $0.30'
+expect_line 'Room for more produce $0.30'
+echo 'item 0.20 bread' >> odd
+"$PROGRAM" rules odd > out
+expect_line 'Room for more produce $0.10'
+
+# The same sale with a limit, which keeps a $2 token back.
+echo 'forfeit-limit 0.29' >> odd
+"$PROGRAM" rules odd > out
+expect_line 'Forfeited $0.00'
+expect_line ' because of the limit $1.70'
+
 # One name of 100,000 letters among 5,000 short ones. The receipt is about the size of the sale.
 awk 'BEGIN {
   printf "item 1 bread "
@@ -44,3 +59,19 @@ awk 'BEGIN {
 "$PROGRAM" rules sale > out
 expect_line 'Cash due $0.00'
 grep -q 'other pieces might forfeit less' out
+
+# With a limit, that search can't know that the cash is lowest either. The limit is still kept.
+echo 'forfeit-limit 0' >> sale
+"$PROGRAM" rules sale > out
+expect_line 'Forfeited $0.00'
+[ "$(tail -n 1 out)" = 'The forfeit is within the limit, but other pieces might leave less cash due.' ]
+
+# A token that may buy 20,000 categories, which are all in the basket, has room for each of them.
+awk 'BEGIN {
+  for (i = 0; i < 20000; i++) goods = goods " g" i
+  print "goods" goods "\nkind snap no-change 3 buys" goods > "rules"
+  for (i = 0; i < 20000; i++) print "item 1 g" i
+  print "hold 7000 snap 3"
+}' > sale
+"$PROGRAM" rules sale > out
+[ "$(tr -s ' ' < out | grep -c '^ or g[0-9]* \$1.00$')" = 19999 ]
