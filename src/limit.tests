@@ -1,7 +1,7 @@
 import random
 import ./market { Item, Kind, Market, Sale, Stack }
 import ./money { Denomination, max_cents }
-import ./samples { farmers_market, item, stack, with_change }
+import ./samples { farmers_market, item, no_change, stack, with_change }
 import ./splits { Split }
 import ./tender { default_effort }
 
@@ -71,6 +71,21 @@ test "nor are they when a voucher that gives change can only buy other goods" {
   expect (answer.cash_due(), answer.is_lowest_cash) == (37, true)
 }
 
+test "but a voucher that gives change can make up the odd cents on the same goods" {
+  var market = farmers_market()
+  market.kinds["health"] = with_change([100], ["produce"])
+  market.kinds["snap"] = no_change([1000], ["bread"])
+  basket: List<Item> = [item("produce", 650), item("bread", 10)]
+  wallet: List<Stack> = [
+    stack(1, "senior", 500),
+    stack(2, "senior", 300),
+    stack(1, "health", 100),
+    stack(1, "snap", 1000),
+  ]
+  answer = tender.split(market, Sale { basket, wallet, forfeit_limit: 0 })
+  expect (counts(answer), answer.cash_due(), answer.change()) == ([0, 2, 1, 0], 10, 50)
+}
+
 // Five kinds that each buy any goods at all, and come in up to three of these values.
 fn ordinary_market(edit rng: random.Rng, values: [Denomination]) -> Market {
   goods = List.filled_by(3 + rng.below(6), number => "{number}")
@@ -112,5 +127,70 @@ test "the lowest cash is known for thousands of ordinary sales, at markets of al
     var sale = ordinary_sale(edit rng, market)
     sale.forfeit_limit = rng.below(2) * rng.below(100)
     expect tender.split(market, sale).is_lowest_cash
+  }
+}
+
+// The most that five kinds can pay with these totals. Some of them pay for all that they may buy,
+// and the rest spend all that they have. `costs` has what each set of kinds may buy, by its bits.
+fn most_paid(costs: [Int], totals: [Int]) -> Int {
+  var most = Int.max_value()
+  for subset, cost in costs {
+    var paid = cost
+    for at, total in totals {
+      if ((subset >> at) & 1) == 0 { paid += total }
+    }
+
+    most = min(most, paid)
+  }
+
+  most
+}
+
+// The least cash, then forfeit and then change, of every mix of pieces that keeps within the limit.
+fn best_of_every_mix(market: Market, sale: Sale, limit: Int) -> (Int, Int, Int) {
+  names = market.kinds.keys()
+  costs = List.filled_by(32, subset => {
+    chosen = [0, 1, 2, 3, 4].filter(at => ((subset >> at) & 1) == 1)
+    bought = sale.basket.filter(it => chosen.any(at => market.may_buy(names[at], it.goods)))
+    bought.sum(it => it.price)
+  })
+
+  var mixes = Set.of([[0; 5]])
+  for held in sale.wallet {
+    at = names.find(held.kind) else panic("the sale was drawn from the market")
+    for _ in 0..held.count {
+      for mix in mixes.keys() {
+        var larger = copy mix
+        larger[at] += held.value
+        mixes.add(larger)
+      }
+    }
+  }
+
+  kinds = market.kinds.values()
+  outcomes = mixes.map(mix => {
+    tokens = List.filled_by(5, at => if kinds[at].gives_change { 0 } else { mix[at] })
+    forfeited = tokens.sum() - most_paid(costs, tokens)
+    paid = most_paid(costs, mix)
+    (sale.basket.sum(it => it.price) - paid, forfeited, mix.sum() - paid - forfeited)
+  })
+
+  outcomes.filter(outcome => outcome.1 <= limit).min() else panic("keeping every piece is a mix")
+}
+
+// The model's prices are too few cents to fall between the pieces' common steps.
+test "five kinds of whole dollars pay for odd cents as well as any mix of them could" {
+  set_time_limit(120s)
+  var rng = random.new(each(1, 2))
+  for _ in 0..1000 {
+    market = ordinary_market(edit rng, [100, 200, 300, 500, 700, 1000])
+    var sale = ordinary_sale(edit rng, market)
+    sale.basket.truncate(1 + rng.below(5))
+    for edit held in sale.wallet { held.count = rng.below(3) }
+    limit = rng.below(2) * rng.below(100)
+    sale.forfeit_limit = limit
+    answer = tender.split(market, sale)
+    expect (answer.cash_due(), answer.forfeited(), answer.change())
+      == best_of_every_mix(market, sale, limit)
   }
 }
