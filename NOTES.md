@@ -21,8 +21,8 @@
    all, and I get the same change.
 
 ## Other rules
-- Change can't be spent on the same basket, or a produce voucher would buy soap by way of its change.
-  Change and cash due are shown apart, and one is never taken off the other.
+- Change can't be spent on the same basket, or a produce voucher would buy soap by way of its
+  change. Change and cash due are shown apart, and one is never taken off the other.
 - When a token and a voucher that gives change are both needed, the token is spent in full, and the
   excess is the voucher's. So a $5 token and a $5 voucher for $5.01 of produce give $4.99 of change.
 - The receipt doesn't warn when only a tie-break is unsettled, since the shopper loses no money.
@@ -37,18 +37,19 @@
 - The row `because of the limit` is also shown when the cash may not be the lowest. It's always the
   cash due less what would be due with no limit.
 - A piece can pay for several items, and an item can be shared among pieces and cash.
-- Within a category, vouchers and tokens pay for the earlier items, and cash falls on the later ones.
+- Within a category, vouchers and tokens pay for the earlier items, and cash falls on the later
+  ones.
 - Of two kinds that buy equally many goods, a tie goes to the one that the rules list first. Kinds
   with the same goods and the same rule on change count as one kind in every tie-break, which is
   listed where the first of them is, whichever of them the shopper holds.
-- A tie goes to a kind by handing over more of its face value. Of the kinds that are handed over, the
-  one that wins ties pays all that it can, so the change or forfeit falls on the others.
+- A tie goes to a kind by handing over more of its face value. Of the kinds that are handed over,
+  the one that wins ties pays all that it can, so the change or forfeit falls on the others.
 - Within a kind, the change or forfeit is shown on the smallest pieces that are handed over.
 - An empty basket, an empty wallet, a free item and a count of 0 are all accepted. A negative price
   or a fraction of a cent is refused.
 - Two `hold` lines for the same piece add up, and stay apart on the receipt.
-- Names are matched exactly, case included. Goods have to be listed before a kind that buys them, and
-  a kind can only be listed once.
+- Names are matched exactly, case included. Goods have to be listed before a kind that buys them,
+  and a kind can only be listed once.
 - A line ends at LF, CR LF, CR, a vertical tab, a form feed, U+0085, U+2028 or U+2029.
 - A line that begins with # is a comment. A comment can't follow anything else, so a category can't
   begin with #. In an item's name, # is just a character.

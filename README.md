@@ -61,8 +61,33 @@ Amounts are in dollars, and a basket or a piece can be up to $40,000,000. The ex
 mistake in the rules or the sale, 2 for a wrong command line or a file that can't be read, and 3 if
 the receipt couldn't be written.
 
+### Losing less on no-change pieces
+A receipt that forfeits anything says what more the shopper could take for nothing. For $5.05 of
+peaches and two $5 senior vouchers, that's:
+```
+Forfeited                     $4.95
+Change to give back           $0.00
+Cash due                      $0.00
+
+Room for more produce         $4.95
+  or honey                    $4.95
+```
+Each row is the most of that category alone that the same pieces and the same cash could also pay
+for, with the same change. The pieces may swap what they pay for.
+
+Or the sale can have one line, anywhere, such as `forfeit-limit 1.00`. The whole sale then forfeits
+no more than that, and the cash due is the lowest that allows. The receipt says what the limit
+costs:
+```
+Forfeited                    $0.00
+Change to give back          $0.00
+Cash due                     $0.05
+  because of the limit       $0.05
+```
+
 ## The library
-Copy the .stet files in src/, apart from main.stet, to a folder of your program, such as src/tender/.
+Copy the .stet files in src/, apart from main.stet, to a folder of your program, such as
+src/tender/.
 ```
 import ./tender/input
 import ./tender/market { Item, Sale, Stack }
@@ -86,6 +111,10 @@ That prints `2 tokens, 50 lost, 400 due`, since the library counts in cents. Wha
 src/market.stet, where you can also build a `Market` without any text, and what comes out is in
 src/splits.stet.
 
+To set a limit, give the `Sale` a `forfeit_limit`, such as 100. The `Split` has the extra cash in
+`cost_of_limit`, and `is_lowest_cash` says whether the cash is known to be lowest. Each of its
+`rooms` has its `goods` and its `amount`.
+
 ## How it chooses
 The lowest cash comes first. Ties go to the least forfeited, then to the least change, then to
 spending no-change kinds and those that buy the fewest goods, and then to the fewest pieces of each.
@@ -93,17 +122,32 @@ spending no-change kinds and those that buy the fewest goods, and then to the fe
 The cash is found by a maximum flow. The ties are a subset-sum problem, so that search stops after
 about a third of a second's work, which `split`'s `effort` can change. Ordinary sales take about a
 millisecond. If it stops early, the cash is still the lowest, and the receipt says that other pieces
-might waste less. The library says so by `is_least_waste`. If it has found a way that wastes nothing,
-it gives no such warning, though the later tie-breaks may not have been settled. `effort` doesn't
-limit the flows that find the cash, which can take seconds if a shopper holds hundreds of kinds.
+might waste less. The library says so by `is_least_waste`. If it has found a way that wastes
+nothing, it gives no such warning, though the later tie-breaks may not have been settled. `effort`
+doesn't limit the flows that find the cash, which can take seconds if a shopper holds hundreds of
+kinds.
+
+If that answer forfeits more than the sale's limit, the lowest cash is a subset-sum problem too. One
+more search finds it, and another breaks the ties, and each gets the same `effort`. If the first
+stops early, the limit is still kept, and the receipt says that other pieces might leave less cash
+due.
+
+The rooms take two flows for each set of kinds that may buy some category. `effort` doesn't limit
+those either, and they can take seconds for a basket with thousands of categories.
 
 ## What's proved, and what's tested
 **Proved:** `split` refuses a sale exactly when it or the rules name unknown goods, it holds an
-unknown kind or denomination, or the basket is over the limit.
+unknown kind or denomination, or the basket is over $40,000,000.
 
 **Checked on every call:** `split` audits its own answer, and panics rather than return one that
 fails. It's proved that in any answer that passes (src/promises.stet has the exact words):
-- No other way to spend the wallet within the rules leaves less cash due.
+- With no limit, or one that's said to cost nothing, no other way to spend the wallet within the
+  rules leaves less cash due, and `is_lowest_cash` is true.
+- The forfeit is within the limit, and no way to spend the wallet saves more cash than the limit is
+  said to cost.
+- Each room that's shown can be paid for. The no-change pieces that are handed over could pay as
+  much as they do toward every category, and have the room left over on kinds that may buy it. That
+  leaves the cash and the change as they are. No room takes the basket past its largest total.
 - Nothing pays for goods that it isn't allowed to buy.
 - The shopper holds every piece that's handed over.
 - Each item is paid exactly. The pieces and the cash add up to the basket, the change and the
@@ -115,7 +159,7 @@ fails. It's proved that in any answer that passes (src/promises.stet has the exa
 - No piece comes back whole as change by way of another. Take the stacks that may buy every item
   that a piece's stack pays toward: all their change and forfeit comes to less than that piece.
   Anything less than the piece is allowed, so a $5 token and a $5 voucher for $5.01 of produce leave
-  $4.99 of change. NOTES.md asks whether they should.
+  $4.99 of change.
 - The payments are in the order of the stacks and then of the items, and none is repeated or for
   nothing. A stack has a payment exactly when some of it is handed over.
 
@@ -124,6 +168,14 @@ say that `split` returns, only that what it returns is right.
 
 **Only tested:**
 - That the audit always passes, so that a sale that isn't refused gets an answer.
+- That the cash is the lowest within a limit that costs something, unless the answer says otherwise,
+  and that the cost isn't overstated. Thousands of small sales are compared with the model below, at
+  every limit that makes a difference, and sales at real prices with every mix of their pieces.
+- That the lowest cash is known for ordinary sales with a limit: a dozen items, and about $100 in
+  five kinds, some of them quarters. With hundreds of nickels, dimes or quarters, it wasn't for up
+  to one drawn sale in a thousand. It may not be with dozens of kinds, either.
+- That each room is as large as it can be, that none is left out, and their order. A model tries
+  adding every amount of every category to thousands of small sales.
 - That the forfeit and then the change are least unless the answer says otherwise, and the later
   tie-breaks, down to the kind that's listed first and the fewest pieces. Thousands of small sales
   are compared with a model that tries every way to spend every piece, and then scaled up to nearly

@@ -44,7 +44,6 @@ test "a token isn't added to a voucher just to come back in its change" {
   expect answer.tenders == [Tender {}, Tender { count: 1, change: 200 }]
 }
 
-// NOTES.md asks the owner about this.
 test "a token that's needed is spent in full, so the excess is the voucher's change" {
   answer = split_of([item("produce", 501)], [stack(1, "senior", 500), stack(1, "health", 500)])
   expect answer.tenders == [Tender { count: 1 }, Tender { count: 1, change: 499 }]

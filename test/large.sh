@@ -64,7 +64,7 @@ grep -q 'other pieces might forfeit less' out
 echo 'forfeit-limit 0' >> sale
 "$PROGRAM" rules sale > out
 expect_line 'Forfeited $0.00'
-[ "$(tail -n 1 out)" = 'The forfeit is within the limit, but other pieces might leave less cash due.' ]
+expect_line 'The forfeit is within the limit, but other pieces might leave less cash due.'
 
 # A token that may buy 20,000 categories, which are all in the basket, has room for each of them.
 awk 'BEGIN {
