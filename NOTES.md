@@ -1,9 +1,9 @@
 # Notes
 
 ## Open questions about the spec
-- **Is the room a promise about ringing the sale up again?** We say no. It says what the pieces and
-  the cash on this receipt can pay for. Under a limit, the larger basket may allow other pieces that
-  leave less cash due, and a new receipt would then ask for those.
+- **Should a shopper forfeit more to save a kind?** We say no. The ticket calls a saved kind the
+  last resort before cash, but doesn't name the forfeit, so rule 7 stands. For $4 of produce, two
+  saved $2 tokens are handed over, where a $5 no-change voucher would forfeit $1.
 
 ## Rules that must always hold
 1. With no limit on the forfeit, I never pay more cash than I have to. Within my limit I pay the
@@ -19,6 +19,8 @@
 8. I never forfeit more than my limit.
 9. If I add goods of one category up to the room shown, the same pieces and the same cash pay for it
    all, and I get the same change.
+10. If I save nothing, I get the receipt that I did before kinds could be saved.
+11. Saving a kind never leaves me paying cash in its place.
 
 ## Other rules
 - Change can't be spent on the same basket, or a produce voucher would buy soap by way of its
@@ -32,6 +34,16 @@
   shopper already holds, and the market's rules treat them like any other kind.
 - The shopper's cash isn't limited. It buys anything, in any amount, and isn't listed.
 - If the answer with no limit keeps within the limit, it's the answer, with any warning that it has.
+  That's judged as if nothing were saved.
+- The room is a promise about this receipt's pieces and cash. Under a limit, ringing up the larger
+  basket may choose other pieces that leave less cash due.
+- Of the ways with the least cash and forfeit, the one that hands over least of the saved kinds
+  wins, by their face value together. That comes before the change and every later tie-break, even
+  between kinds with the same rules.
+- Saving only changes which pieces are handed over. A saved piece that's handed over pays for what
+  it would if it weren't saved. Saving brings no warning, even if its search stops early.
+- A `save` line can be anywhere in a sale, and names one kind that the rules have. The kind needn't
+  be held, and can be named twice.
 - If the cash is known to be lowest within the limit, and only the waste is unsettled, the receipt
   has the same warning as it would with no limit.
 - The row `because of the limit` is also shown when the cash may not be the lowest. It's always the
@@ -40,8 +52,8 @@
 - Within a category, vouchers and tokens pay for the earlier items, and cash falls on the later
   ones.
 - Of two kinds that buy equally many goods, a tie goes to the one that the rules list first. Kinds
-  with the same goods and the same rule on change count as one kind in every tie-break, which is
-  listed where the first of them is, whichever of them the shopper holds.
+  with the same goods and the same rule on change count as one kind in every tie-break but saving.
+  It's listed where the first of them is, whichever of them the shopper holds.
 - A tie goes to a kind by handing over more of its face value. Of the kinds that are handed over,
   the one that wins ties pays all that it can, so the change or forfeit falls on the others.
 - Within a kind, the change or forfeit is shown on the smallest pieces that are handed over.
