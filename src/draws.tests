@@ -49,6 +49,11 @@ pub fn draw_limit(edit rng: random.Rng, unit: Int = 1) -> Cents? {
   if rng.below(2) == 0 { none } else { rng.below(3) * unit }
 }
 
+// Each kind is as likely to be saved as not.
+pub fn draw_saved(edit rng: random.Rng, market: Market) -> Set<Text> {
+  Set.of(market.kinds.keys().filter(_ => rng.below(2) == 0))
+}
+
 fn typed(cents: Int) -> Text { "{cents / 100}.{(cents % 100).zero_pad(2)}" }
 
 // A drawn kind may buy nothing, which the format can't say, so each also buys goods that no sale

@@ -15,8 +15,12 @@ pub data Item { name: Text, goods: Text, price: Cents }
 // Some identical pieces that the shopper holds.
 pub data Stack { kind: Text, value: Denomination, count: Size }
 
-// `forfeit_limit` is the most that the shopper will forfeit on the whole sale.
-pub data Sale { basket: List<Item>, wallet: List<Stack>, forfeit_limit: Cents? = none }
+pub data Sale {
+  basket: List<Item>,
+  wallet: List<Stack>,
+  forfeit_limit: Cents? = none,    // The most that the shopper will forfeit on the whole sale.
+  saved_kinds: Set<Text> = Set(),  // Those that the shopper would rather keep for another day.
+}
 
 // Why a sale is refused. Passing over a misspelled name would cost the shopper cash.
 pub type Refusal =
@@ -49,6 +53,7 @@ pub spec fn Market.accepts(self, sale: Sale) -> Bool {
     and (every stack in sale.wallet {
       @kinds.get(stack.kind) is some(kind) and kind.denominations.has(stack.value)
     })
+    and (every name in sale.saved_kinds { @kinds.has(name) })
     and sale.basket.sum(item => item.price) <= max_cents
 }
 
@@ -58,6 +63,7 @@ pub fn Market.check_sale(self, sale: Sale) fails Refusal {
   for _, kind in @kinds { @check_kind(kind) }
   for item in sale.basket { @check_goods(item.goods) }
   for stack in sale.wallet { @check_stack(stack) }
+  for name in sale.saved_kinds { @check_kind_name(name) }
   if sale.basket.sum(item => i128(item.price)) > max_cents { fail :basket_too_large }
 }
 
@@ -71,6 +77,12 @@ pub fn Market.check_goods(self, goods: Str) fails Refusal {
   claim succeeds == @goods.has(goods)
 
   if not @goods.has(goods) { fail :unknown_goods(goods) }
+}
+
+pub fn Market.check_kind_name(self, name: Str) fails Refusal {
+  claim succeeds == @kinds.has(name)
+
+  if not @kinds.has(name) { fail :unknown_kind(name) }
 }
 
 pub fn Market.check_stack(self, stack: Stack) fails Refusal {

@@ -15,6 +15,14 @@ test "a name or a denomination that the market doesn't have is refused" {
   )
 }
 
+test "a saved kind needn't be held, but the market has to have it" {
+  var shopper = sale([], [])
+  shopper.saved_kinds.add("match")
+  farmers_market().check_sale(shopper)
+  shopper.saved_kinds.add("tokens")
+  expect farmers_market().check_sale(shopper) fails :unknown_kind("tokens")
+}
+
 test "rules that name unknown goods are refused" {
   var market = farmers_market()
   market.kinds["kids"] = no_change([200], ["fruit"])

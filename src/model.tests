@@ -1,6 +1,6 @@
 // Compares `split` with a model that tries every way to spend every piece, on small sales.
 import random
-import ./draws { draw_limit, draw_market, draw_sale, goods_names, max_unit }
+import ./draws { draw_limit, draw_market, draw_sale, draw_saved, goods_names, max_unit }
 import ./market { Item, Kind, Market, Sale }
 import ./splits { Split }
 import ./tender
@@ -9,6 +9,7 @@ import ./tender
 data Outcome {
   cash: Int = 0,
   forfeited: Int = 0,
+  saved: Int = 0,  // The face value that's handed over of the saved kinds.
   change: Int = 0,
   minus_handed: [Int; 4] = [0; 4],  // Negated, since more from an earlier kind is better.
   minus_spent: [Int; 4] = [0; 4],
@@ -44,8 +45,9 @@ fn best_outcome(market: Market, sale: Sale) -> Outcome {
   ways[(owed[0], owed[1], owed[2])] = Outcome { cash: owed.sum() }
   for stack in sale.wallet {
     kind = market.kinds.get(stack.kind) else panic("the sale was drawn from the market")
+    is_saved = sale.saved_kinds.has(stack.kind)
     for _ in 0..stack.count {
-      ways = after_piece(ways, kind, rank(market, stack.kind), stack.value)
+      ways = after_piece(ways, kind, rank(market, stack.kind), stack.value, is_saved)
     }
   }
 
@@ -54,7 +56,7 @@ fn best_outcome(market: Market, sale: Sale) -> Outcome {
   ways.values().min() else panic("keeping every piece is a way")
 }
 
-fn after_piece(ways: Ways, kind: Kind, place: Int, value: Int) -> Ways {
+fn after_piece(ways: Ways, kind: Kind, place: Int, value: Int, is_saved: Bool) -> Ways {
   most = goods_names.map(goods => if kind.buys.has(goods) { value } else { 0 })
   var next = copy ways
   for (a, b, c), before in ways {
@@ -70,6 +72,7 @@ fn after_piece(ways: Ways, kind: Kind, place: Int, value: Int) -> Ways {
             after.forfeited += value - spent
           }
 
+          if is_saved { after.saved += value }
           after.minus_handed[place] -= value
           after.minus_spent[place] -= spent
           after.pieces[place] += 1
@@ -93,6 +96,7 @@ fn outcome_of(market: Market, sale: Sale, split: Split) -> Outcome {
 
   for at, stack in sale.wallet {
     place = rank(market, stack.kind)
+    if sale.saved_kinds.has(stack.kind) { outcome.saved += split.tenders[at].count * stack.value }
     outcome.minus_handed[place] -= split.tenders[at].count * stack.value
     outcome.minus_spent[place] -= split.payments.filter(it => it.stack == at).sum(it => it.amount)
     outcome.pieces[place] += split.tenders[at].count
@@ -201,6 +205,52 @@ test "any small sale has the least cash within its limit, and wins every tie-bre
 test "so do these twenty thousand, with each of their limits" {
   set_time_limit(120s)
   for seed in 0..20_000 { expect_limits_as_model(u64(seed)) }
+}
+
+fn expect_saving_as_model(seed: u64) {
+  var rng = random.new(seed)
+  var market = draw_market(edit rng)
+
+  // Saving has to tell apart kinds with the same rules, which are seldom drawn.
+  if rng.below(2) == 0 { market.kinds["1"] = market.kinds.values()[0] }
+  var plain = draw_sale(edit rng, market)
+  plain.forfeit_limit = draw_limit(edit rng)
+  sale = Sale { ..plain, saved_kinds: draw_saved(edit rng, market) }
+  best = best_outcome(market, sale)
+
+  split = tender.split(market, sale)
+  expect outcome_of(market, sale, split) == best and split.is_lowest_cash and split.is_least_waste
+  expect_no_spare_piece(market, sale, split)
+  expect_remainders_last(market, sale, split)
+
+  // If saving can keep nothing back, it changes nothing, even in ties that the model doesn't see.
+  unsaved = tender.split(market, plain)
+  if outcome_of(market, sale, unsaved).saved == best.saved { expect split == unsaved }
+
+  // Wherever the searches stop, saving costs no cash, forfeits no more and brings no warning.
+  effort = rng.below(2000)
+  hurried = tender.split(market, sale, effort)
+  before = tender.split(market, plain, effort)
+  expect (hurried.cash_due(), hurried.cost_of_limit, hurried.is_lowest_cash)
+    == (before.cash_due(), before.cost_of_limit, before.is_lowest_cash)
+  expect outcome_of(market, sale, hurried) <= outcome_of(market, sale, before)
+  if before.is_least_waste { expect hurried.is_least_waste }
+  if hurried.is_lowest_cash and hurried.is_least_waste {
+    expect hurried.forfeited() == best.forfeited
+  }
+
+  expect_no_spare_piece(market, sale, hurried)
+}
+
+test "any small sale hands over the least of its saved kinds, and wins every tie-break" (
+  seed: u64,
+) {
+  expect_saving_as_model(seed)
+}
+
+test "so do these ten thousand, with or without a limit" {
+  set_time_limit(120s)
+  for seed in 0..10_000 { expect_saving_as_model(u64(seed)) }
 }
 
 // Whether the split's pieces and cash can pay for this sale with just the split's change. Every

@@ -17,7 +17,7 @@ fn Purse.new(rules: Rules, stacks: [Held]) -> Purse {
 }
 
 // A stack, and its position in the wallet.
-pub data Held { position: Size, value: Denomination, count: Size }
+pub data Held { position: Size, value: Denomination, count: Size, is_saved: Bool = false }
 
 // How many pieces are taken from each of a purse's stacks, and what they come to.
 pub data Handful { counts: List<Int>, total: Int }
@@ -53,6 +53,25 @@ pub fn Purses.new(market: Market, sale: Sale) -> Purses {
   all.sort_by(purse => (purse.rules.gives_change, purse.rules.buys.size))
   coverage = Coverage(all.map(purse => purse.rules.buys), costs)
   Purses { all, coverage }
+}
+
+// Until this is called, nothing that's done with the purses can depend on what's saved.
+pub fn Purses.mark_saved(edit self, sale: Sale) {
+  for edit purse in @all {
+    for edit stack in purse.stacks {
+      stack.is_saved = sale.saved_kinds.has(sale.wallet[stack.position].kind)
+    }
+  }
+}
+
+// The face value of a handful's pieces that the shopper would rather save.
+pub fn Purse.saved_in(self, handful: Handful) -> Int {
+  var saved = 0
+  for at, stack in @stacks {
+    if stack.is_saved { saved += handful.counts[at] * stack.value }
+  }
+
+  saved
 }
 
 pub fn Purse.everything(self) -> Handful {

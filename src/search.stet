@@ -8,8 +8,9 @@ import ./purses { Handful, Purse, Purses, totals }
 // A handful from each purse, and whether the search got far enough to know that none is better.
 pub data Choice { handfuls: List<Handful>, is_least_waste: Bool }
 
-// The order of the fields makes any forfeit worse than any amount of change.
-data Waste { forfeited: Int = 0, change: Int = 0 }
+// `saved` is the face value that's handed over of the saved kinds. The order of the fields makes
+// any forfeit worse than any amount of that, and any of that worse than any amount of change.
+data Waste { forfeited: Int = 0, saved: Int = 0, change: Int = 0 }
 
 Waste is Ordered
 
@@ -27,6 +28,7 @@ type Search {
   can_get_change: Bool,  // False if every cent of the kinds that give change has to be spent.
   effort: Effort,
   options: List<List<Handful>> = [],
+  saved_in_options: List<List<Int>> = [],
   taken: List<Int> = [],
   best: List<Int>,
   best_waste: Waste,
@@ -54,7 +56,15 @@ pub fn choose(purses: Purses, given: [Handful], effort: Size) -> Choice {
   // A search that stopped early may have left a spare piece in its best choice.
   var handfuls = if search.options.size == purses.all.size { search.best_handfuls() } else { start }
   purses.put_back_spares(edit handfuls)
-  Choice { handfuls, is_least_waste: is_finished or waste_of(purses, handfuls) == Waste {} }
+  waste = waste_of(purses, handfuls)
+  Choice { handfuls, is_least_waste: is_finished or waste.forfeited + waste.change == 0 }
+}
+
+// Trades a choice for one that hands over less of the stacks that are now marked as saved. If the
+// choice was known to forfeit least, so is the new one, wherever this search stops.
+pub fn keep_saved(purses: Purses, choice: Choice, effort: Size) -> Choice {
+  kept = choose(purses, choice.handfuls, effort)
+  Choice { ..kept, is_least_waste: kept.is_least_waste or choice.is_least_waste }
 }
 
 pub fn Effort.spend(edit self, cost: Int) fails OutOfEffort {
@@ -80,12 +90,18 @@ fn waste_of(purses: Purses, handfuls: [Handful]) -> Waste {
   var waste = Waste {}
   for at, spent in purses.spending(handfuls) {
     waste = waste.plus(purses.all[at].rules.gives_change, handfuls[at].total - spent)
+    waste.saved += purses.all[at].saved_in(handfuls[at])
   }
 
   waste
 }
 
-// For each total that the purse can make, the handful with the fewest pieces, smallest total first.
+// Of two handfuls with the same total, the one with the lower of these is better.
+fn rank(purse: Purse, handful: Handful) -> (Int, Int) {
+  (purse.saved_in(handful), handful.counts.sum())
+}
+
+// For each total that the purse can make, the handful with the best rank, smallest total first.
 // No piece is added to a handful that has already reached `enough`.
 fn handfuls_from(purse: Purse, enough: Int, edit effort: Effort) -> List<Handful> {
   var by_total = Map<Int, Handful>()
@@ -102,7 +118,7 @@ fn handfuls_from(purse: Purse, enough: Int, edit effort: Effort) -> List<Handful
         handful.counts[at] += 1
         handful.total += stack.value
         if by_total.get(handful.total) is some(known)
-            and known.counts.sum() <= handful.counts.sum() {
+            and rank(purse, known) <= rank(purse, handful) {
           break
         }
 
@@ -123,7 +139,11 @@ pub fn options_for(purses: Purses, at: Size, edit effort: Effort) -> List<Handfu
 }
 
 fn Search.run(edit self) fails OutOfEffort {
-  for at in 0..@full.size { @options.push(options_for(@purses, at, edit @effort)) }
+  for at, purse in @purses.all {
+    @options.push(options_for(@purses, at, edit @effort))
+    @saved_in_options.push(@options[at].map(handful => purse.saved_in(handful)))
+  }
+
   @visit(0, Waste {})
 }
 
@@ -150,14 +170,22 @@ fn Search.visit(edit self, covered: Int, waste: Waste) fails OutOfEffort {
   over = @options[at].partition_point(handful => handful.total <= room)
 
   // The totals that fit come first, so that a search that stops early has tried the likeliest.
-  for index in reverse first..over { @try_total(@options[at][index].total, covered, room, waste) }
-  if over < @options[at].size { @try_total(@options[at][over].total, covered, room, waste) }
+  for index in reverse first..over { @try_option(index, covered, room, waste) }
+
+  // Of the rest, a larger total can only be better if it takes more change to keep a saved piece.
+  for index in over..@options[at].size {
+    @try_option(index, covered, room, waste)
+    if not @purses.all[at].rules.gives_change or @saved_in_options[at][index] == 0 { break }
+  }
 }
 
-fn Search.try_total(edit self, total: Int, covered: Int, room: Int, waste: Waste)
+fn Search.try_option(edit self, index: Size, covered: Int, room: Int, waste: Waste)
     fails OutOfEffort {
+  at = @taken.size
+  total = @options[at][index].total
   spent = min(total, room)
-  next_waste = waste.plus(@purses.all[@taken.size].rules.gives_change, total - spent)
+  var next_waste = waste.plus(@purses.all[at].rules.gives_change, total - spent)
+  next_waste.saved += @saved_in_options[at][index]
   @taken.push(total)
   @visit(covered + spent, next_waste)
   _ = @taken.pop()

@@ -1,6 +1,6 @@
 import random
 import ./draws { draw_market, draw_sale }
-import ./market { Item, Market, Stack }
+import ./market { Item, Market, Sale, Stack }
 import ./money { Denomination }
 import ./purses { Held, Rules }
 import ./samples { farmers_market, item, no_change, sale, stack, with_change }
@@ -193,4 +193,28 @@ test "odd cents are known to be forfeited when the vouchers that give change are
   ]
   answer = tender.split(busy_market(), sale(basket, wallet))
   expect (answer.cash_due(), answer.forfeited(), answer.is_least_waste) == (299, 46, true)
+}
+
+// The same as `counts`, with one kind saved. Kids is like match, and gift is like health.
+fn counts_saving(kind: Text, basket: List<Item>, wallet: List<Stack>) -> List<Int> {
+  var market = farmers_market()
+  market.kinds["kids"] = no_change([100, 200], ["produce"])
+  market.kinds["gift"] = with_change([500, 1000], ["produce", "dairy"])
+  shopper = Sale { basket, wallet, saved_kinds: Set.of([kind]) }
+  tender.split(market, shopper).tenders.map(each => Int(each.count))
+}
+
+test "a saved kind is handed over if the other pieces would forfeit more" {
+  wallet: List<Stack> = [stack(2, "match", 200), stack(1, "senior", 500)]
+  expect counts_saving("match", [item("produce", 400)], wallet) == [2, 0]
+}
+
+test "a kind is saved before another with the same rules, even if that takes more pieces" {
+  wallet: List<Stack> = [stack(3, "match", 200), stack(4, "kids", 100)]
+  expect counts_saving("match", [item("produce", 600)], wallet) == [1, 4]
+}
+
+test "or more change" {
+  wallet: List<Stack> = [stack(1, "health", 500), stack(1, "gift", 1000)]
+  expect counts_saving("health", [item("dairy", 400)], wallet) == [0, 1]
 }

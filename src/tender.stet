@@ -28,6 +28,8 @@ pub const default_effort = 20_000_000
 //
 // If that way forfeits more than the sale's limit, two more searches each get as much effort: one
 // for the lowest cash within the limit, which sets `is_lowest_cash`, and one for the least waste.
+//
+// If the answer would hand over a saved kind, a last search gets as much effort to hand over less.
 pub fn split(market: Market, sale: Sale, effort: Size = default_effort) -> Split fails Refusal {
   claim succeeds == market.accepts(sale)
   claim if succeeds and (sale.forfeit_limit is none or result.cost_of_limit == 0) {
@@ -70,15 +72,28 @@ pub fn split(market: Market, sale: Sale, effort: Size = default_effort) -> Split
 }
 
 fn propose(market: Market, sale: Sale, effort: Size) -> Split {
-  purses = Purses(market, sale)
-  cheapest = itemize(sale, purses, search.choose(purses, purses.everything(), effort))
-  limit = sale.forfeit_limit else return cheapest
-  if cheapest.forfeited() <= limit { return cheapest }
+  var purses = Purses(market, sale)
+  var choice = search.choose(purses, purses.everything(), effort)
+  var answer = itemize(sale, purses, choice)
+  if sale.forfeit_limit is some(limit) and answer.forfeited() > limit {
+    // Any handfuls that waste less than the cover's also keep within the limit.
+    lowest_cash = answer.cash_due()
+    cover = cover_within(purses, limit, effort)
+    choice = search.choose(purses, cover.handfuls, effort)
+    answer = itemize(sale, purses, choice)
+    answer.cost_of_limit = answer.cash_due() - lowest_cash
+    answer.is_lowest_cash = cover.is_most
+  }
 
-  // Any handfuls that waste less than the cover's also keep within the limit.
-  cover = cover_within(purses, limit, effort)
-  var answer = itemize(sale, purses, search.choose(purses, cover.handfuls, effort))
-  answer.cost_of_limit = answer.cash_due() - cheapest.cash_due()
-  answer.is_lowest_cash = cover.is_most
-  answer
+  if not hands_over_saved(sale, answer) { return answer }
+
+  // Saving comes last, so that it can't take effort from the searches that settle the cash. The
+  // limit's cost is carried over, so the audit would fail if saving changed the cash.
+  purses.mark_saved(sale)
+  saving = itemize(sale, purses, search.keep_saved(purses, choice, effort))
+  Split { ..saving, cost_of_limit: answer.cost_of_limit, is_lowest_cash: answer.is_lowest_cash }
+}
+
+fn hands_over_saved(sale: Sale, answer: Split) -> Bool {
+  answer.payments.any(payment => sale.saved_kinds.has(sale.wallet[payment.stack].kind))
 }
