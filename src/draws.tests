@@ -80,5 +80,6 @@ pub fn sale_text(sale: Sale) -> Text {
     text.add("hold {stack.count} {stack.kind} {typed(stack.value)}\n")
   }
 
+  for name in sale.saved_kinds { text.add("save {name}\n") }
   text
 }

@@ -46,6 +46,11 @@ pub fn read_sale(market: Market, text: Str) -> Sale fails BadLine {
       sale.forfeit_limit = read_amount(amount)
     }
     ["forfeit-limit", ..] => fail Mistake { message: `expected "forfeit-limit AMOUNT"` }
+    ["save", kind] => {
+      market.check_kind_name(kind) catch refusal { fail Mistake { message: refusal.text() } }
+      sale.saved_kinds.add(kind)
+    }
+    ["save", ..] => fail Mistake { message: `expected "save KIND"` }
     else => fail Mistake { message: `expected "item PRICE GOODS NAME" or "hold COUNT KIND VALUE"` }
   })
 

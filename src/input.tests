@@ -132,6 +132,18 @@ test "a limit needs one good amount, and can't be given twice" {
   }
 }
 
+test "a kind can be saved on any line, twice, or without being held" {
+  text = "save match\nitem 1 soap\nsave snap\nhold 1 match 2\nsave match"
+  expect read_sale(farmers_market(), text).saved_kinds.keys() == ["match", "snap"]
+}
+
+test "a save line names just one kind, which the rules have" {
+  expect sale_mistake(each("save", "save match snap", "save match # note"))
+    == `expected "save KIND"`
+  name = each("tokens", "Match", "produce")
+  expect sale_mistake("save {name}") == "the market has no kind of payment called \"{name}\""
+}
+
 test "names are matched with their case" {
   expect market_mistake("kind Match no-change 5 buys dairy") == "accepted"
   expect market_mistake("kind a no-change 5 buys Dairy") == `the market has no goods called "Dairy"`

@@ -13,7 +13,8 @@ import ./tender
 data Options {
   // lines such as "goods produce soap" and "kind match no-change 1 2 buys produce"
   rules: cli.File,
-  // lines such as "item 4 produce Kale", "hold 3 match 2" and "forfeit-limit 1", or standard input
+  // lines such as "item 4 produce Kale", "hold 3 match 2", "forfeit-limit 1" and "save match", or
+  // standard input
   sale: cli.File?,
 }
 

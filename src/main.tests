@@ -1,7 +1,7 @@
 // These tests run the real main on a simulated machine.
 import random
 import server/scenarios { CommandResult, run_command, write_file }
-import ./draws { draw_limit, draw_market, draw_sale, draw_unit, rules_text, sale_text }
+import ./draws { draw_limit, draw_market, draw_sale, draw_saved, draw_unit, rules_text, sale_text }
 import ./market { Market }
 
 const example_rules: [u8] = embed "../examples/rules.txt"
@@ -240,12 +240,181 @@ test "pieces swap what they pay for to make room" with scenarios {
     """)
 }
 
+test "saved tokens are kept when the vouchers are enough" with scenarios {
+  sale = """
+    item 10.00 produce Corn
+    hold 5 match 2
+    hold 2 senior 5
+    save match
+    """
+  expect_receipt(sale, """
+    Hand over 2 x $5.00 senior   $10.00
+      for Corn                   $10.00
+
+    Basket                       $10.00
+    Paid by vouchers and tokens  $10.00
+    Forfeited                     $0.00
+    Change to give back           $0.00
+    Cash due                      $0.00
+
+    """)
+}
+
+test "saved tokens make up what the vouchers can't" with scenarios {
+  sale = """
+    save match
+    item 14.00 produce Corn
+    hold 7 match 2
+    hold 2 senior 5
+    """
+  expect_receipt(sale, """
+    Hand over 2 x $2.00 match     $4.00
+      for Corn                    $4.00
+
+    Hand over 2 x $5.00 senior   $10.00
+      for Corn                   $10.00
+
+    Basket                       $14.00
+    Paid by vouchers and tokens  $14.00
+    Forfeited                     $0.00
+    Change to give back           $0.00
+    Cash due                      $0.00
+
+    """)
+}
+
+test "a saved voucher pays for what no other piece may buy" with scenarios {
+  sale = """
+    item 5.00 produce Beets
+    item 5.00 honey Honey
+    item 4.00 crafts Soap
+    hold 2 senior 5
+    save senior
+    hold 1 wic 5
+    """
+  expect_receipt(sale, """
+    Hand over 1 x $5.00 senior    $5.00
+      for Honey                   $5.00
+
+    Hand over 1 x $5.00 wic       $5.00
+      for Beets                   $5.00
+
+    Pay in cash                   $4.00
+      for Soap                    $4.00
+
+    Basket                       $14.00
+    Paid by vouchers and tokens  $10.00
+    Forfeited                     $0.00
+    Change to give back           $0.00
+    Cash due                      $4.00
+
+    """)
+}
+
+test "a kind is saved even if that takes change" with scenarios {
+  sale = """
+    item 4.00 produce Kale
+    hold 2 match 2
+    hold 1 health 5
+    save match
+    """
+  expect_receipt(sale, """
+    Hand over 1 x $5.00 health   $5.00
+      for Kale                   $4.00
+      change                     $1.00
+
+    Basket                       $4.00
+    Paid by vouchers and tokens  $4.00
+    Forfeited                    $0.00
+    Change to give back          $1.00
+    Cash due                     $0.00
+
+    """)
+}
+
+test "saved kinds are counted together" with scenarios {
+  sale = """
+    item 10.00 produce Corn
+    hold 5 match 2
+    hold 2 senior 5
+    hold 1 wic 5
+    save match
+    save senior
+    save bakery
+    save match
+    """
+  expect_receipt(sale, """
+    Hand over 1 x $5.00 senior    $5.00
+      for Corn                    $5.00
+
+    Hand over 1 x $5.00 wic       $5.00
+      for Corn                    $5.00
+
+    Basket                       $10.00
+    Paid by vouchers and tokens  $10.00
+    Forfeited                     $0.00
+    Change to give back           $0.00
+    Cash due                      $0.00
+
+    """)
+}
+
+test "a kind is saved if the forfeit is the same either way" with scenarios {
+  sale = """
+    item 9.50 produce Corn
+    hold 5 match 2
+    hold 2 senior 5
+    save match
+    """
+  expect_receipt(sale, """
+    Hand over 2 x $5.00 senior   $10.00
+      for Corn                    $9.50
+      forfeited                   $0.50
+
+    Basket                        $9.50
+    Paid by vouchers and tokens   $9.50
+    Forfeited                     $0.50
+    Change to give back           $0.00
+    Cash due                      $0.00
+
+    Room for more produce         $0.50
+      or honey                    $0.50
+
+    """)
+}
+
+test "a kind is saved within a limit" with scenarios {
+  sale = """
+    item 10.30 produce Corn
+    hold 5 match 2
+    hold 2 senior 5
+    save match
+    forfeit-limit 0
+    """
+  expect_receipt(sale, """
+    Hand over 2 x $5.00 senior   $10.00
+      for Corn                   $10.00
+
+    Pay in cash                   $0.30
+      for Corn                    $0.30
+
+    Basket                       $10.30
+    Paid by vouchers and tokens  $10.00
+    Forfeited                     $0.00
+    Change to give back           $0.00
+    Cash due                      $0.30
+      because of the limit        $0.30
+
+    """)
+}
+
 test "a drawn sale that's typed in gets the library's receipt" (seed: u64) with scenarios {
   var rng = random.new(seed)
   unit = draw_unit(edit rng)
   market = draw_market(edit rng, unit)
   var sale = draw_sale(edit rng, market, unit)
   sale.forfeit_limit = draw_limit(edit rng, unit)
+  sale.saved_kinds = draw_saved(edit rng, market)
 
   // The typed rules have one more category, which has room like any other.
   var typed = Market { goods: Set.of(["unsold"] + market.goods.keys()), kinds: market.kinds }
@@ -263,6 +432,10 @@ test "each kind of failure has its message and its exit code" with scenarios {
       == refused(1, "sale, line 2: match doesn't come in $5.00")
     expect run_command("rules", input: "forfeit-limit 1.00\nitem 5.05 produce\nforfeit-limit 1.00")
       == refused(1, "sale, line 3: the sale already has a limit")
+    expect run_command(
+      "rules",
+      input: "item 10.00 produce Corn\nhold 5 match 2\nsave match\nsave tokens\n",
+    ) == refused(1, `sale, line 4: the market has no kind of payment called "tokens"`)
     expect run_command("rules", input: "item 40000000 bread\nitem 0.01 bread")
       == refused(1, "the basket comes to more than $40,000,000.00")
 
