@@ -1,4 +1,5 @@
 import random
+import ./draws { draw_saved }
 import ./market { Item, Kind, Market, Sale, Stack }
 import ./money { Denomination, max_cents }
 import ./samples { farmers_market, item, no_change, stack, with_change }
@@ -146,8 +147,9 @@ fn most_paid(costs: [Int], totals: [Int]) -> Int {
   most
 }
 
-// The least cash, then forfeit and then change, of every mix of pieces that keeps within the limit.
-fn best_of_every_mix(market: Market, sale: Sale, limit: Int) -> (Int, Int, Int) {
+// The least cash, then forfeit, then saved value and then change, of every mix of pieces that keeps
+// within the limit.
+fn best_of_every_mix(market: Market, sale: Sale, limit: Int) -> (Int, Int, Int, Int) {
   names = market.kinds.keys()
   costs = List.filled_by(32, subset => {
     chosen = [0, 1, 2, 3, 4].filter(at => ((subset >> at) & 1) == 1)
@@ -172,16 +174,27 @@ fn best_of_every_mix(market: Market, sale: Sale, limit: Int) -> (Int, Int, Int) 
     tokens = List.filled_by(5, at => if kinds[at].gives_change { 0 } else { mix[at] })
     forfeited = tokens.sum() - most_paid(costs, tokens)
     paid = most_paid(costs, mix)
-    (sale.basket.sum(it => it.price) - paid, forfeited, mix.sum() - paid - forfeited)
+    saved = List.filled_by(5, at => if sale.saved_kinds.has(names[at]) { mix[at] } else { 0 })
+    (sale.basket.sum(it => it.price) - paid, forfeited, saved.sum(), mix.sum() - paid - forfeited)
   })
 
   outcomes.filter(outcome => outcome.1 <= limit).min() else panic("keeping every piece is a mix")
 }
 
+fn saved_in(sale: Sale, split: Split) -> Int {
+  var saved = 0
+  for at, held in sale.wallet {
+    if sale.saved_kinds.has(held.kind) { saved += split.tenders[at].count * held.value }
+  }
+
+  saved
+}
+
 // The model's prices are too few cents to fall between the pieces' common steps.
 test "five kinds of whole dollars pay for odd cents as well as any mix of them could" {
   set_time_limit(120s)
-  var rng = random.new(each(1, 2))
+  (seed, is_saving) = each((1, false), (2, false), (3, true), (4, true))
+  var rng = random.new(u64(seed))
   for _ in 0..1000 {
     market = ordinary_market(edit rng, [100, 200, 300, 500, 700, 1000])
     var sale = ordinary_sale(edit rng, market)
@@ -189,8 +202,9 @@ test "five kinds of whole dollars pay for odd cents as well as any mix of them c
     for edit held in sale.wallet { held.count = rng.below(3) }
     limit = rng.below(2) * rng.below(100)
     sale.forfeit_limit = limit
+    if is_saving { sale.saved_kinds = draw_saved(edit rng, market) }
     answer = tender.split(market, sale)
-    expect (answer.cash_due(), answer.forfeited(), answer.change())
+    expect (answer.cash_due(), answer.forfeited(), saved_in(sale, answer), answer.change())
       == best_of_every_mix(market, sale, limit)
   }
 }

@@ -8,7 +8,8 @@ pub data Rules { buys: List<Text>, gives_change: Bool }
 
 // Kinds with the same rules share a purse, so that the search doesn't try every mix of them.
 // `stacks` has the largest pieces first, and `step` is the greatest common divisor of their values.
-pub data Purse { rules: Rules, stacks: List<Held>, step: Int }
+// `saved_step` is that of the saved stacks alone, or 0 if there are none.
+pub data Purse { rules: Rules, stacks: List<Held>, step: Int, saved_step: Int = 0 }
 
 fn Purse.new(rules: Rules, stacks: [Held]) -> Purse {
   var step = 0
@@ -60,6 +61,10 @@ pub fn Purses.mark_saved(edit self, sale: Sale) {
   for edit purse in @all {
     for edit stack in purse.stacks {
       stack.is_saved = sale.saved_kinds.has(sale.wallet[stack.position].kind)
+    }
+
+    for stack in purse.stacks {
+      if stack.is_saved { purse.saved_step = purse.saved_step.gcd(stack.value) }
     }
   }
 }

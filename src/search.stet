@@ -24,6 +24,8 @@ const overhead = 30
 type Search {
   purses: read Purses,
   full: List<Int>,
+  unsaved: List<Int>,  // What each purse holds apart from its saved pieces.
+  is_saving: Bool,
   target: Int,
   can_get_change: Bool,  // False if every cent of the kinds that give change has to be spent.
   effort: Effort,
@@ -35,6 +37,24 @@ type Search {
 }
 
 pub fn choose(purses: Purses, given: [Handful], effort: Size) -> Choice {
+  (handfuls, is_finished) = find_best(purses, given, effort, is_saving: false)
+  Choice { handfuls, is_least_waste: is_finished or wastes_nothing(purses, handfuls) }
+}
+
+// Trades a choice for one that hands over less of the stacks that are now marked as saved. It takes
+// the choice's forfeit to be the least, so it's no surer of that than the choice was.
+pub fn keep_saved(purses: Purses, choice: Choice, effort: Size) -> Choice {
+  (handfuls, _) = find_best(purses, choice.handfuls, effort, is_saving: true)
+  Choice { handfuls, is_least_waste: choice.is_least_waste or wastes_nothing(purses, handfuls) }
+}
+
+// The best handfuls that were found, and whether the search finished.
+fn find_best(
+  purses: Purses,
+  given: [Handful],
+  effort: Size,
+  is_saving: Bool,
+) -> (List<Handful>, Bool) {
   everything = purses.everything()
   full = totals(everything)
   var start = copy given
@@ -43,6 +63,8 @@ pub fn choose(purses: Purses, given: [Handful], effort: Size) -> Choice {
   var search = Search {
     purses,
     full,
+    unsaved: List.filled_by(full.size, at => full[at] - purses.all[at].saved_in(everything[at])),
+    is_saving,
     target: purses.coverage.covered(totals(start)),
     can_get_change: waste_of(purses, everything).change > 0,
     effort: Effort { left: effort },
@@ -56,15 +78,11 @@ pub fn choose(purses: Purses, given: [Handful], effort: Size) -> Choice {
   // A search that stopped early may have left a spare piece in its best choice.
   var handfuls = if search.options.size == purses.all.size { search.best_handfuls() } else { start }
   purses.put_back_spares(edit handfuls)
-  waste = waste_of(purses, handfuls)
-  Choice { handfuls, is_least_waste: is_finished or waste.forfeited + waste.change == 0 }
+  (handfuls, is_finished)
 }
 
-// Trades a choice for one that hands over less of the stacks that are now marked as saved. If the
-// choice was known to forfeit least, so is the new one, wherever this search stops.
-pub fn keep_saved(purses: Purses, choice: Choice, effort: Size) -> Choice {
-  kept = choose(purses, choice.handfuls, effort)
-  Choice { ..kept, is_least_waste: kept.is_least_waste or choice.is_least_waste }
+fn wastes_nothing(purses: Purses, handfuls: [Handful]) -> Bool {
+  purses.spending(handfuls) == totals(handfuls)
 }
 
 pub fn Effort.spend(edit self, cost: Int) fails OutOfEffort {
@@ -155,7 +173,10 @@ fn Search.covered(edit self, amounts: [Int]) -> Int fails OutOfEffort {
 // spends more effort than there are purses, so the depth is at most the effort's square root.
 fn Search.visit(edit self, covered: Int, waste: Waste) fails OutOfEffort {
   @effort.spend(@full.size)
-  if covered > @target or not @could_be_best(@least_final_waste(covered, waste)) { return }
+  if covered > @target { return }
+  var least = @least_final_waste(covered, waste)
+  if @is_saving and @could_be_best(least) { least.saved += @least_saved_to_come() }
+  if not @could_be_best(least) { return }
   at = @taken.size
   if at == @full.size {
     @best = @taken
@@ -170,7 +191,15 @@ fn Search.visit(edit self, covered: Int, waste: Waste) fails OutOfEffort {
   over = @options[at].partition_point(handful => handful.total <= room)
 
   // The totals that fit come first, so that a search that stops early has tried the likeliest.
-  for index in reverse first..over { @try_option(index, covered, room, waste) }
+  // From a purse with saved pieces, those are the ones that hand over least of them.
+  if @purses.all[at].saved_step > 0 {
+    fitting = List.filled_by(max(over - first, 0), back => over - 1 - back)
+    for index in fitting.sorted_by(index => @saved_in_options[at][index]) {
+      @try_option(index, covered, room, waste)
+    }
+  } else {
+    for index in reverse first..over { @try_option(index, covered, room, waste) }
+  }
 
   // Of the rest, a larger total can only be better if it takes more change to keep a saved piece.
   for index in over..@options[at].size {
@@ -197,8 +226,20 @@ fn Search.least_final_waste(self, covered: Int, waste: Waste) -> Waste {
   if @taken.size == @full.size { return waste }
   var step = 0
   for purse in @purses.all[@taken.size..] { step = step.gcd(purse.step) }
-  left = @target - covered
-  waste.plus(@can_get_change, left.round_up(step) - left)
+
+  // An earlier search has looked for a lower forfeit, so saving doesn't look again.
+  to_forfeit = if @is_saving { max(@best_waste.forfeited - waste.forfeited, 0) } else { 0 }
+  left = @target - covered + to_forfeit
+  waste.plus(false, to_forfeit).plus(@can_get_change, left.round_up(step) - left)
+}
+
+// The later purses' saved pieces have to make up what all of their others can't.
+fn Search.least_saved_to_come(edit self) -> Int fails OutOfEffort {
+  var step = 0
+  for purse in @purses.all[@taken.size..] { step = step.gcd(purse.saved_step) }
+  if step == 0 { return 0 }
+  short = @target - @covered(@taken + @unsaved[@taken.size..])
+  max(short, 0).round_up(step)
 }
 
 // A tie goes to whichever takes more from earlier purses.

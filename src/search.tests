@@ -1,5 +1,5 @@
 import random
-import ./draws { draw_market, draw_sale }
+import ./draws { draw_market, draw_sale, draw_saved }
 import ./market { Item, Market, Sale, Stack }
 import ./money { Denomination }
 import ./purses { Held, Rules }
@@ -146,22 +146,28 @@ fn busy_market() -> Market {
   market
 }
 
+// A sale of up to `most` items, with up to that many pieces in each stack.
+fn busy_sale(edit rng: random.Rng, market: Market, most: Int) -> Sale {
+  goods = market.goods.keys() + ["produce", "produce"]
+  var shopper = sale([], [])
+  for _ in 0..=rng.below(most) {
+    shopper.basket.push(item(goods[rng.below(goods.size)], 100 + rng.below(1100)))
+  }
+
+  for name, kind in market.kinds {
+    if rng.below(5) == 0 { continue }
+    for value in kind.denominations { shopper.wallet.push(stack(rng.below(most + 1), name, value)) }
+  }
+
+  shopper
+}
+
 test "the search finishes for two thousand full baskets and fat wallets" {
   set_time_limit(120s)
   market = busy_market()
-  goods = market.goods.keys() + ["produce", "produce"]
   var rng = random.new(1)
   for _ in 0..2000 {
-    var shopper = sale([], [])
-    for _ in 0..=rng.below(40) {
-      shopper.basket.push(item(goods[rng.below(goods.size)], 100 + rng.below(1100)))
-    }
-
-    for name, kind in market.kinds {
-      if rng.below(5) == 0 { continue }
-      for value in kind.denominations { shopper.wallet.push(stack(rng.below(41), name, value)) }
-    }
-
+    shopper = busy_sale(edit rng, market, most: 40)
     answer = tender.split(market, shopper)
     expect answer.is_least_waste
 
@@ -217,4 +223,23 @@ test "a kind is saved before another with the same rules, even if that takes mor
 test "or more change" {
   wallet: List<Stack> = [stack(1, "health", 500), stack(1, "gift", 1000)]
   expect counts_saving("health", [item("dairy", 400)], wallet) == [0, 1]
+}
+
+// A split doesn't say whether saving stopped early, so this asks the search itself.
+fn finishes_saving(market: Market, shopper: Sale) -> Bool {
+  var purses = Purses(market, shopper)
+  plain = choose(purses, purses.everything(), tender.default_effort)
+  purses.mark_saved(shopper)
+  find_best(purses, plain.handfuls, tender.default_effort, is_saving: true).1
+}
+
+test "saving is settled for two thousand sales of up to a dozen items, with nine kinds" {
+  set_time_limit(120s)
+  market = busy_market()
+  var rng = random.new(1)
+  for _ in 0..2000 {
+    var shopper = busy_sale(edit rng, market, most: 12)
+    shopper.saved_kinds = draw_saved(edit rng, market)
+    expect finishes_saving(market, shopper)
+  }
 }
