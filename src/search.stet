@@ -124,7 +124,10 @@ fn rank(purse: Purse, handful: Handful) -> (Int, Int) {
 fn handfuls_from(purse: Purse, enough: Int, edit effort: Effort) -> List<Handful> {
   var by_total = Map<Int, Handful>()
   by_total[0] = Handful { counts: List.filled(purse.stacks.size, 0), total: 0 }
-  for at, stack in purse.stacks {
+
+  // The saved stacks go last, or each total would be made again for every piece that it can keep.
+  for at in List.filled_by(purse.stacks.size, at => at).sorted_by(at => purse.stacks[at].is_saved) {
+    stack = purse.stacks[at]
     effort.spend(by_total.size * (overhead + purse.stacks.size))
 
     // The largest bases go first. So a total that's already known was reached with more of this

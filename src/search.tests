@@ -109,18 +109,23 @@ test "thousands of pieces for other goods don't change how the rest of a sale is
 }
 
 // The model's pieces are too alike for a few small ones to beat a mix of larger ones.
-test "a purse's handfuls make every total that it can, each with the fewest pieces" {
+test "a purse's handfuls make every total that it can, with the least saved and the fewest pieces" {
   set_time_limit(120s)
+  may_save = each(false, true)
   var rng = random.new(1)
   for _ in 0..2000 {
     held = List.filled_by(1 + rng.below(4), position => {
-      Held { position, value: 1 + rng.below(30), count: 1 + rng.below(6) }
+      is_saved = may_save and rng.below(2) == 0
+      Held { position, value: 1 + rng.below(30), count: 1 + rng.below(6), is_saved }
     })
 
-    var mixes: List<(Int, Int)> = [(0, 0)]
+    var mixes: List<(Int, Int, Int)> = [(0, 0, 0)]
     for it in held {
-      mixes = mixes.flat_map(((total, pieces)) => {
-        List.filled_by(it.count + 1, count => (total + count * it.value, pieces + count))
+      saved_each = if it.is_saved { Int(it.value) } else { 0 }
+      mixes = mixes.flat_map(((total, saved, pieces)) => {
+        List.filled_by(it.count + 1, count => {
+          (total + count * it.value, saved + count * saved_each, pieces + count)
+        })
       })
     }
 
@@ -131,7 +136,8 @@ test "a purse's handfuls make every total that it can, each with the fewest piec
     purse = Purse { rules, stacks: held.sorted_by(it => -it.value), step: 1 }
     var effort = Effort { left: tender.default_effort }
     handfuls = handfuls_from(purse, unlimited, edit effort)
-    expect handfuls.map(handful => (handful.total, handful.counts.sum())) == mixes
+    expect handfuls.map(handful => (handful.total, purse.saved_in(handful), handful.counts.sum()))
+      == mixes
   }
 }
 
@@ -242,4 +248,15 @@ test "saving is settled for two thousand sales of up to a dozen items, with nine
     shopper.saved_kinds = draw_saved(edit rng, market)
     expect finishes_saving(market, shopper)
   }
+}
+
+test "a card's balance, held as cents, is spent before saved dollars with the same rules" {
+  var market = farmers_market()
+  market.kinds["card"] = no_change([1], ["bread", "dairy"])
+  market.kinds["wic"] = no_change([100], ["bread", "dairy"])
+  (kind, balance, expected) =
+    each(("wic", 20_000, [0, 12_050]), ("wic", 10_000, [21, 9950]), ("card", 20_000, [80, 4050]))
+  wallet: List<Stack> = [stack(80, "wic", 100), stack(balance, "card", 1)]
+  shopper = Sale { basket: [item("dairy", 12_050)], wallet, saved_kinds: Set.of([kind]) }
+  expect tender.split(market, shopper).tenders.map(each => Int(each.count)) == expected
 }
