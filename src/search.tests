@@ -93,6 +93,7 @@ test "thousands of pieces for other goods don't change how the rest of a sale is
   var rng = random.new(seed)
   var market = draw_market(edit rng)
   var shopper = draw_sale(edit rng, market)
+  if each(false, true) { shopper.saved_kinds = draw_saved(edit rng, market) }
   alone = tender.split(market, shopper)
 
   values = [1, 5, 25, 100, 500]

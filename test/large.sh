@@ -21,6 +21,12 @@ expect_line 'Basket $40,000,000.00'
 expect_line 'Forfeited $0.00'
 expect_line 'Cash due $5,000,000.00'
 
+# All of the snap is needed for bread, and the produce takes $20,000,000 of the match, saved or not.
+mv out plain
+{ cat sale; awk 'BEGIN { for (i = 0; i < 50000; i++) print "save match\nsave snap" }'; } > saving
+"$PROGRAM" rules saving > out
+cmp plain out
+
 # Thirty cents off that basket are forfeited. There's room up to the largest basket, and no more.
 { sed 1d sale; echo 'item 199.70 produce'; } > odd
 "$PROGRAM" rules odd > out
@@ -60,6 +66,11 @@ awk 'BEGIN {
 expect_line 'Cash due $0.00'
 grep -q 'other pieces might forfeit less' out
 
+# Saving its only kind costs no cash, wherever that search stops.
+{ cat sale; echo 'save odd'; } > saving
+"$PROGRAM" rules saving > out
+expect_line 'Cash due $0.00'
+
 # With a limit, that search can't know that the cash is lowest either. The limit is still kept.
 echo 'forfeit-limit 0' >> sale
 "$PROGRAM" rules sale > out
@@ -75,3 +86,17 @@ awk 'BEGIN {
 }' > sale
 "$PROGRAM" rules sale > out
 [ "$(tr -s ' ' < out | grep -c '^ or g[0-9]* \$1.00$')" = 19999 ]
+
+# Either kind could pay for 100,000 items, and the saved one is kept.
+cat > rules <<'END'
+goods produce bread
+kind match no-change 2 buys produce
+kind snap no-change 1 buys produce bread
+END
+awk 'BEGIN {
+  for (i = 0; i < 100000; i++) print "item 1 produce"
+  print "hold 50000 match 2\nhold 100000 snap 1\nsave match"
+}' > sale
+"$PROGRAM" rules sale > out
+expect_line 'Hand over 100000 x $1.00 snap $100,000.00'
+expect_line 'Cash due $0.00'
