@@ -85,6 +85,14 @@ Cash due                     $0.05
   because of the limit       $0.05
 ```
 
+### Saving a kind for another day
+A sale can have lines such as `save match`, anywhere, that each name one kind. For $10 of corn, a
+shopper with five $2 match tokens and two $5 senior vouchers then hands over the vouchers.
+
+Saving never costs cash, and never forfeits more. Within that, as little of the saved kinds is
+handed over as will do, by their face value together, even if that means more change. So for $4 of
+corn the same shopper hands over two tokens, since a voucher would forfeit $1.
+
 ## The library
 Copy the .stet files in src/, apart from main.stet, to a folder of your program, such as
 src/tender/.
@@ -113,11 +121,13 @@ src/splits.stet.
 
 To set a limit, give the `Sale` a `forfeit_limit`, such as 100. The `Split` has the extra cash in
 `cost_of_limit`, and `is_lowest_cash` says whether the cash is known to be lowest. Each of its
-`rooms` has its `goods` and its `amount`.
+`rooms` has its `goods` and its `amount`. To save kinds, give the `Sale` its `saved_kinds`, such as
+`Set.of(["match"])`.
 
 ## How it chooses
-The lowest cash comes first. Ties go to the least forfeited, then to the least change, then to
-spending no-change kinds and those that buy the fewest goods, and then to the fewest pieces of each.
+The lowest cash comes first. Ties go to the least forfeited, then to handing over least of the saved
+kinds, then to the least change, then to spending no-change kinds and those that buy the fewest
+goods, and then to the fewest pieces of each.
 
 The cash is found by a maximum flow. The ties are a subset-sum problem, so that search stops after
 about a third of a second's work, which `split`'s `effort` can change. Ordinary sales take about a
@@ -132,17 +142,21 @@ more search finds it, and another breaks the ties, and each gets the same `effor
 stops early, the limit is still kept, and the receipt says that other pieces might leave less cash
 due.
 
+All of that is done as if nothing were saved. If the answer hands over a saved kind, a last search,
+with the same `effort`, looks for pieces that pay just as much with less of it. If that one stops
+early, there's no warning, and saving and the ties after it may not have been settled.
+
 The rooms take two flows for each set of kinds that may buy some category. `effort` doesn't limit
 those either, and they can take seconds for a basket with thousands of categories.
 
 ## What's proved, and what's tested
 **Proved:** `split` refuses a sale exactly when it or the rules name unknown goods, it holds an
-unknown kind or denomination, or the basket is over $40,000,000.
+unknown kind or denomination, it saves an unknown kind, or the basket is over $40,000,000.
 
 **Checked on every call:** `split` audits its own answer, and panics rather than return one that
 fails. It's proved that in any answer that passes (src/promises.stet has the exact words):
 - With no limit, or one that's said to cost nothing, no other way to spend the wallet within the
-  rules leaves less cash due, and `is_lowest_cash` is true.
+  rules leaves less cash due, whatever is saved, and `is_lowest_cash` is true.
 - The forfeit is within the limit, and no way to spend the wallet saves more cash than the limit is
   said to cost.
 - Each room that's shown can be paid for. The no-change pieces that are handed over could pay as
@@ -176,10 +190,18 @@ say that `split` returns, only that what it returns is right.
   to one drawn sale in a thousand. It may not be with dozens of kinds, either.
 - That each room is as large as it can be, that none is left out, and their order. A model tries
   adding every amount of every category to thousands of small sales.
-- That the forfeit and then the change are least unless the answer says otherwise, and the later
-  tie-breaks, down to the kind that's listed first and the fewest pieces. Thousands of small sales
-  are compared with a model that tries every way to spend every piece, and then scaled up to nearly
-  the largest basket.
+- That the forfeit is least unless the answer says otherwise, and then the change if nothing is
+  saved, and the later tie-breaks, down to the kind that's listed first and the fewest pieces.
+  Thousands of small sales are compared with a model that tries every way to spend every piece, and
+  then scaled up to nearly the largest basket.
+- That as little of the saved kinds is handed over as will do, and that the later ties then fall as
+  they do without saving. Small sales are compared with the same model, and sales at real prices
+  with every mix of their pieces.
+- That saving costs no cash under a limit either, forfeits no more and brings no warning, wherever
+  the searches stop.
+- That saving is settled for sales of up to a dozen items at one market with nine kinds. With up to
+  forty items and forty pieces of each value, its search stopped early for about one drawn sale in
+  sixty. It also does if one kind's pieces make hundreds of thousands of totals within the basket.
 - That cash falls on the later items, and a kind's change or forfeit on its smallest pieces.
 - That the search finishes for busy sales at one market with nine kinds of payment, and for small
   sales that also have a few stacks of thousands of pieces. At other markets with six kinds or more,
