@@ -150,35 +150,35 @@ The rooms take two flows for each set of kinds that may buy some category. `effo
 those either, and they can take seconds for a basket with thousands of categories.
 
 ## What's proved, and what's tested
-**Proved:** `split` refuses a sale exactly when it or the rules name unknown goods, it holds an
-unknown kind or denomination, it saves an unknown kind, or the basket is over $40,000,000.
+**Proved:** `split` refuses a sale exactly when the sale or the rules name unknown goods, the
+shopper holds an unknown kind or denomination, an unknown kind is saved, or the basket is over
+$40,000,000.
 
 **Checked on every call:** `split` audits its own answer, and panics rather than return one that
-fails. It's proved that in any answer that passes (src/promises.stet has the exact words):
-- With no limit, or one that's said to cost nothing, no other way to spend the wallet within the
-  rules leaves less cash due, whatever is saved, and `is_lowest_cash` is true.
-- The forfeit is within the limit, and no way to spend the wallet saves more cash than the limit is
-  said to cost.
-- Each room that's shown can be paid for. The no-change pieces that are handed over could pay as
-  much as they do toward every category, and have the room left over on kinds that may buy it. That
-  leaves the cash and the change as they are. No room takes the basket past its largest total.
+fails. It's proved that any answer that passes keeps the rules below. A stack is the pieces on one
+`hold` line, and src/promises.stet has the exact words.
+- With no limit on the forfeit, the cash due is the lowest possible, whatever is saved, and
+  `is_lowest_cash` is true. The same goes for a limit that's said to cost nothing.
+- The forfeit is within the limit, and the limit costs no more cash than it's said to.
+- Each room that's shown can be paid for by the no-change pieces that are handed over, with the same
+  cash and the same change. No room takes the basket over $40,000,000.
 - Nothing pays for goods that it isn't allowed to buy.
 - The shopper holds every piece that's handed over.
 - Each item is paid exactly. The pieces and the cash add up to the basket, the change and the
   forfeit.
 - A no-change piece gets no change, and a piece that gives change forfeits nothing.
 - The change or forfeit on a stack of pieces is less than one of them.
-- Keeping any one of the pieces that are handed over would leave more cash due, however the rest of
-  them were spent.
-- No piece comes back whole as change by way of another. Take the stacks that may buy every item
-  that a piece's stack pays toward: all their change and forfeit comes to less than that piece.
-  Anything less than the piece is allowed, so a $5 token and a $5 voucher for $5.01 of produce leave
-  $4.99 of change.
+- Every piece that's handed over is needed. Without it, the others that are handed over would leave
+  more cash due, however they were spent.
+- No piece comes back whole as change by way of another. Among the stacks that may buy all that its
+  own stack pays for, the change and forfeit add up to less than the piece. Most of it can still
+  come back: a $5 token and a $5 voucher for $5.01 of produce leave $4.99 of change.
 - The payments are in the order of the stacks and then of the items, and none is repeated or for
   nothing. A stack has a payment exactly when some of it is handed over.
 
-The proofs start at the `Market` and the `Sale`, and stop at the fields of the `Split`. They don't
-say that `split` returns, only that what it returns is right.
+The proofs start at the `Market` and the `Sale`, and stop at the fields of the `Split`, so they
+don't cover reading the text or printing the receipt. Nor do they say that the pieces are the ones
+that forfeit least, or that a saved kind is kept.
 
 **Only tested:**
 - That the audit always passes, so that a sale that isn't refused gets an answer.
@@ -199,9 +199,10 @@ say that `split` returns, only that what it returns is right.
   with every mix of their pieces.
 - That saving costs no cash under a limit either, forfeits no more and brings no warning, wherever
   the searches stop.
-- That saving is settled for sales of up to a dozen items at one market with nine kinds. With up to
-  forty items and forty pieces of each value, its search stopped early for about one drawn sale in
-  sixty. It also does if one kind's pieces make hundreds of thousands of totals within the basket.
+- That the search for saving finishes at one sample market with nine kinds in whole dollars, for up
+  to a dozen items and a dozen pieces of each value. With up to forty of each, it stopped early for
+  about one drawn sale in sixty. With a card's balance held as cents, it can stop early even for one
+  item (REVIEWS.md has examples). Saved pieces may then be handed over needlessly, with no warning.
 - That cash falls on the later items, and a kind's change or forfeit on its smallest pieces.
 - That the search finishes for busy sales at one market with nine kinds of payment, and for small
   sales that also have a few stacks of thousands of pieces. At other markets with six kinds or more,
