@@ -78,3 +78,105 @@ programs that issue the pieces accept it?
 **4. With no limit, a whole piece is spent to save a cent.** `item 5.01 produce` and
 `hold 2 senior 5` forfeit $4.99. SPEC.md asks for the lowest cash, the receipt shows the loss, and
 `forfeit-limit` prevents it, but only if the cashier types it in each sale.
+
+## 2027-01-06, at 24b25db: one small bug
+
+### Bug: an ordinary sale with a limit is told that its cash may not be the lowest
+The rules, and a sale with $100.75 in five kinds, of which only 15 pieces are quarters:
+```
+goods dairy bread honey meat eggs
+kind baker  no-change    0.25 2 buys bread honey
+kind health gives-change 2      buys eggs meat
+kind kids   no-change    0.25 1 buys bread dairy
+kind farm   no-change    0.25 2 buys eggs
+kind snap   no-change    2 5    buys bread dairy honey meat
+```
+```
+item 18.60 bread
+item 10.60 dairy
+item 15.90 eggs
+hold 7 baker 0.25
+hold 11 baker 2
+hold 7 health 2
+hold 3 kids 0.25
+hold 21 kids 1
+hold 5 farm 0.25
+hold 8 farm 2
+hold 7 snap 2
+hold 2 snap 5
+forfeit-limit 0
+```
+**The right answer** is $0.20 due, with no warning. Only no-change pieces buy the $29.20 of bread
+and dairy, and they're all multiples of $0.25. The ticket for the limit (TICKET.md at 10f6812) says
+that the warning "shouldn't happen for an ordinary sale, of a dozen items and about $100 in pieces
+of five kinds". README.md says that the lowest cash is known for those, with "some of them
+quarters", and only excepts hundreds of coins or dozens of kinds.
+
+**The program** takes a second, asks for $0.20, and ends with `The forfeit is within the limit, but
+other pieces might leave less cash due.`
+
+I found this wallet by steering toward slow sales, and none of 120,000 plainly drawn five-kind sales
+had that warning. But this wallet got it for 38 of 300 drawn baskets, each a dozen items of bread,
+dairy or eggs at $1 to $7. In all 38, twenty times the effort found the same cash and gave no
+warning, so I saw no money lost.
+
+### What I tried
+I looked where the review above didn't.
+- The later tie-breaks. About 40,000 drawn sales, with limits, saved kinds and kinds with the same
+  rules, agreed with a separate exhaustive solver on each kind's total, the fewest pieces, which
+  kind and pieces bear the change or forfeit, and cash falling on the later items.
+- The same sales through older builds. With nothing saved, each receipt was the one from 9c12546.
+  With no limit either, the pieces and payments were those from af5aa15.
+- Saving in whole dollars: 60,000 sales of five to eight kinds. The 593 slow ones were run again
+  with twenty times the effort, which never kept more of a saved kind. One had less cash (1 below).
+- The example files cut short at every byte, a link, a slow pipe, a folder, closed input and output,
+  a sale given twice, a receipt piped back in, and names in Chinese, Hebrew and emoji.
+- The library, copied into a new project, where it builds and proves. I gave it empty names, a line
+  break in a name, kinds with no goods or no values, and the largest count, piece and effort.
+
+### For the owner to decide
+README.md allows both of these.
+
+**1. With a limit, eight kinds in whole dollars are enough to cost needless cash.** The receipt does
+warn, but README.md suggests that it takes hundreds of coins or dozens of kinds.
+```
+goods produce dairy bread honey meat eggs plants
+kind a no-change    4    buys produce bread honey
+kind b no-change    1 10 buys produce dairy bread meat
+kind c no-change    1 4  buys produce honey plants
+kind d no-change    1 2  buys produce honey meat
+kind e no-change    1    buys dairy bread meat eggs plants
+kind f no-change    1 10 buys produce dairy honey eggs
+kind g gives-change 4    buys produce honey
+kind h no-change    1 5  buys produce dairy bread honey meat eggs plants
+```
+```
+item 14.25 dairy
+item 12.25 plants
+item 1 bread
+item 9.75 meat
+item 31.25 produce
+item 10.25 eggs
+hold 8 a 4
+hold 11 b 1
+hold 1 b 10
+hold 5 c 1
+hold 3 c 4
+hold 9 d 1
+hold 4 d 2
+hold 12 e 1
+hold 6 f 1
+hold 1 f 10
+hold 6 g 4
+hold 12 h 1
+hold 2 h 5
+forfeit-limit 0
+```
+That asks for $0.50 "because of the limit". Leave off `hold 8 a 4`, and nothing is due or forfeited.
+It was one sale of 15,000 with eight kinds. Is that rare enough?
+
+**2. Saving can fail with no warning without any cents, if each token has its own line,** as from a
+till that scans them. With examples/rules.txt, ring up `item 280 produce`, 280 lines of
+`hold 1 snap 1`, `hold 20 match 2` and `save match`. The snap alone would pay, but all $40 of the
+saved match is handed over. With one line of `hold 280 snap 1`, or with $250 and 250 lines, it's all
+kept. Should the answer depend on how the wallet is typed in?
