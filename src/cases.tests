@@ -1,0 +1,59 @@
+// Sales that shoppers were let down by, or asked about, each with its whole receipt.
+import ./input
+import ./receipt { receipt }
+import ./tender
+
+const example_rules = """
+  goods produce dairy bread honey crafts
+  kind match no-change 1 2 buys produce
+  kind senior no-change 5 buys produce honey
+  kind snap no-change 1 buys produce dairy bread honey
+  kind health gives-change 5 10 buys produce dairy
+  """
+
+const card_rules = """
+  goods produce bread
+  kind token no-change 1 buys produce bread
+  kind card no-change 0.01 buys produce bread
+  """
+
+fn receipt_for(rules: Text, typed: Text) -> Text {
+  market = input.read_market(rules)
+  sale = input.read_sale(market, typed)
+  receipt(sale, tender.split(market, sale))
+}
+
+test "saved tokens are kept when the others are typed a piece to a line" {
+  set_time_limit(120s)
+  sale = "item 280 produce\n" + "hold 1 snap 1\n".repeat(280) + "hold 20 match 2\nsave match\n"
+  each_line = """
+    Hand over 1 x $1.00 snap       $1.00
+      for produce                  $1.00
+
+
+    """
+  expect receipt_for(example_rules, sale) == each_line.repeat(280) + """
+    Basket                       $280.00
+    Paid by vouchers and tokens  $280.00
+    Forfeited                      $0.00
+    Change to give back            $0.00
+    Cash due                       $0.00
+
+    """
+}
+
+test "saved tokens that are typed a piece to a line are kept when a card would pay" {
+  set_time_limit(120s)
+  sale = "item 120 produce\nhold 20000 card 0.01\nsave token\n" + "hold 1 token 1\n".repeat(17)
+  expect receipt_for(card_rules, sale) == """
+    Hand over 12000 x $0.01 card  $120.00
+      for produce                 $120.00
+
+    Basket                        $120.00
+    Paid by vouchers and tokens   $120.00
+    Forfeited                       $0.00
+    Change to give back             $0.00
+    Cash due                        $0.00
+
+    """
+}
