@@ -2,7 +2,7 @@ import random
 import ./draws { draw_saved }
 import ./market { Item, Kind, Market, Sale, Stack }
 import ./money { Denomination, max_cents }
-import ./samples { farmers_market, item, no_change, stack, with_change }
+import ./samples { farmers_market, item, no_change, saved_in, stack, with_change }
 import ./splits { Split }
 import ./tender { default_effort }
 
@@ -179,15 +179,6 @@ fn best_of_every_mix(market: Market, sale: Sale, limit: Int) -> (Int, Int, Int, 
   })
 
   outcomes.filter(outcome => outcome.1 <= limit).min() else panic("keeping every piece is a mix")
-}
-
-fn saved_in(sale: Sale, split: Split) -> Int {
-  var saved = 0
-  for at, held in sale.wallet {
-    if sale.saved_kinds.has(held.kind) { saved += split.tenders[at].count * held.value }
-  }
-
-  saved
 }
 
 // The model's prices are too few cents to fall between the pieces' common steps.

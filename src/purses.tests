@@ -1,4 +1,8 @@
-import ./samples { farmers_market, item, no_change, sale, stack, with_change }
+import random
+import ./draws { draw_limit, draw_market, draw_sale, draw_saved }
+import ./market { Stack }
+import ./samples { farmers_market, item, no_change, sale, saved_in, stack, with_change }
+import ./tender
 
 fn needed_totals(purses: Purses) -> List<Int> {
   var handfuls = purses.everything()
@@ -49,4 +53,42 @@ test "kinds share a purse only if they buy the same goods and treat change alike
   wallet = [stack(1, "senior", 500), stack(1, "gift", 500), stack(1, "kids", 1000)]
   purses = Purses(market, sale([item("produce", 900)], copy wallet))
   expect purses.all.map(purse => purse.stacks.map(held => held.position)) == [[2, 0], [1]]
+}
+
+// The same pieces, in any order, on lines that each have any number of them.
+fn retyped(edit rng: random.Rng, wallet: [Stack]) -> List<Stack> {
+  var lines = List<Stack>()
+  for held in wallet {
+    var left: Int = held.count
+    while left > 0 {
+      count = rng.below(left + 1)
+      lines.push(Stack { ..held, count })
+      left -= count
+    }
+  }
+
+  rng.shuffle(edit lines)
+  lines
+}
+
+// What the shopper pays, loses and keeps, and what they're told of it.
+fn outcome(market: Market, shopper: Sale, effort: Size) -> (List<Int>, List<Bool>) {
+  split = tender.split(market, shopper, effort)
+  amounts = [split.cash_due(), split.forfeited(), saved_in(shopper, split), split.change()]
+  (copy amounts, [split.is_lowest_cash, split.is_least_waste])
+}
+
+test "how a wallet is typed makes no difference, wherever the searches stop" {
+  set_time_limit(120s)
+  var rng = random.new(1)
+  for _ in 0..5000 {
+    market = draw_market(edit rng)
+    var shopper = draw_sale(edit rng, market)
+    shopper.forfeit_limit = draw_limit(edit rng)
+    shopper.saved_kinds = draw_saved(edit rng, market)
+    other = Sale { ..shopper, wallet: retyped(edit rng, shopper.wallet) }
+    for effort in [0, rng.below(1000), rng.below(5000), tender.default_effort] {
+      expect outcome(market, other, effort) == outcome(market, shopper, effort)
+    }
+  }
 }

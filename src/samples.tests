@@ -1,6 +1,7 @@
 // A small market, and short ways to write a sale, for the other tests.
 import ./market { Item, Kind, Market, Sale, Stack }
 import ./money { Cents, Denomination }
+import ./splits { Split }
 
 pub fn no_change(denominations: [Denomination], buys: List<Text>) -> Kind {
   Kind { denominations: Set.of(denominations), buys: Set.of(buys), gives_change: false }
@@ -25,3 +26,13 @@ pub fn item(goods: Str, price: Cents) -> Item { Item { name: goods, goods, price
 pub fn stack(count: Size, kind: Str, value: Denomination) -> Stack { Stack { kind, value, count } }
 
 pub fn sale(basket: List<Item>, wallet: List<Stack>) -> Sale { Sale { basket, wallet } }
+
+// The face value that's handed over of the saved kinds.
+pub fn saved_in(sale: Sale, split: Split) -> Int {
+  var saved = 0
+  for at, held in sale.wallet {
+    if sale.saved_kinds.has(held.kind) { saved += split.tenders[at].count * held.value }
+  }
+
+  saved
+}
