@@ -21,6 +21,8 @@
    all, and I get the same change.
 10. If I save nothing, I get the receipt that I did before kinds could be saved.
 11. Saving a kind never leaves me paying cash in its place.
+12. However my pieces are spread over `hold` lines, I pay the same cash, forfeit the same and keep
+    as much of my saved kinds.
 
 ## Other rules
 - Change can't be spent on the same basket, or a produce voucher would buy soap by way of its
@@ -59,7 +61,8 @@
 - Within a kind, the change or forfeit is shown on the smallest pieces that are handed over.
 - An empty basket, an empty wallet, a free item and a count of 0 are all accepted. A negative price
   or a fraction of a cent is refused.
-- Two `hold` lines for the same piece add up, and stay apart on the receipt.
+- Two `hold` lines for the same piece add up, and stay apart on the receipt. The first is used up
+  first.
 - Names are matched exactly, case included. Goods have to be listed before a kind that buys them,
   and a kind can only be listed once.
 - A line ends at LF, CR LF, CR, a vertical tab, a form feed, U+0085, U+2028 or U+2029.

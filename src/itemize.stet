@@ -15,10 +15,15 @@ pub fn itemize(sale: Sale, purses: Purses, choice: Choice) -> Split {
   var funds = List.filled(handfuls.size, Deque<Balance>())
   for payer, purse in purses.all {
     for at, stack in purse.stacks {
-      count = handfuls[payer].counts[at]
-      if count == 0 { continue }
-      tenders[stack.position].count = count
-      funds[payer].push_back(Balance { position: stack.position, left: count * stack.value })
+      // Of two stacks of the same piece, the first is used up first.
+      var wanted = handfuls[payer].counts[at]
+      for position in stack.positions {
+        if wanted == 0 { break }
+        count = min(wanted, sale.wallet[position].count)
+        wanted -= count
+        tenders[position].count = count
+        funds[payer].push_back(Balance { position, left: count * stack.value })
+      }
     }
   }
 
@@ -53,22 +58,18 @@ pub fn itemize(sale: Sale, purses: Purses, choice: Choice) -> Split {
   }
 
   scarce_goods = purses.coverage.scarce_goods(totals(purses.everything()))
-  needs = needs_of(purses, handfuls)
+  needs = needs_of(purses, handfuls, tenders)
   Split { tenders, payments, cash, scarce_goods, needs, is_least_waste: choice.is_least_waste }
 }
 
 // A handful is needed for the goods that would be scarce without it. Most handfuls may buy goods
 // that are scarce already, and those share one need, which saves a flow for each.
-fn needs_of(purses: Purses, handfuls: [Handful]) -> List<Need> {
+fn needs_of(purses: Purses, handfuls: [Handful], tenders: [Tender]) -> List<Need> {
   amounts = totals(handfuls)
   var common = Need { goods: purses.coverage.scarce_goods(amounts), stacks: [] }
   var needs = List<Need>()
   for payer, purse in purses.all {
-    var stacks = List<Size>()
-    for at, stack in purse.stacks {
-      if handfuls[payer].counts[at] > 0 { stacks.push(stack.position) }
-    }
-
+    stacks = purse.stacks.flat_map(stack => stack.positions.filter(at => tenders[at].count > 0))
     if purse.rules.buys.any(goods => common.goods.has(goods)) {
       common.stacks.extend(stacks)
     } else if not stacks.is_empty() {

@@ -17,8 +17,9 @@ fn Purse.new(rules: Rules, stacks: [Held]) -> Purse {
   Purse { rules, stacks: stacks.sorted_by(stack => -stack.value), step }
 }
 
-// A stack, and its position in the wallet.
-pub data Held { position: Size, value: Denomination, count: Size, is_saved: Bool = false }
+// The wallet's stacks of one kind and value, taken as one stack, so that no search can depend on
+// how the pieces were typed. `positions` has where they are in the wallet.
+pub data Held { positions: List<Size>, value: Denomination, count: Size, is_saved: Bool = false }
 
 // How many pieces are taken from each of a purse's stacks, and what they come to.
 pub data Handful { counts: List<Int>, total: Int }
@@ -33,12 +34,16 @@ pub fn Purses.new(market: Market, sale: Sale) -> Purses {
   for item in sale.basket { costs.get_or_insert(item.goods, 0) += item.price }
   basket_total = costs.values().sum()
 
-  var stacks = Map<Text, List<Held>>()
+  var stacks = Map<Text, Map<Denomination, Held>>()
   for position, stack in sale.wallet {
+    if stack.count == 0 { continue }
+    edit held = stacks
+      .get_or_insert(stack.kind, Map())
+      .get_or_insert(stack.value, Held { positions: [], value: stack.value, count: 0 })
+    held.positions.push(position)
+
     // Pieces beyond the price of the whole basket can't matter, and their sum might overflow.
-    count = min(stack.count, basket_total / stack.value + 1)
-    if count == 0 { continue }
-    stacks.get_or_insert(stack.kind, []).push(Held { position, value: stack.value, count })
+    held.count = min(held.count + stack.count, basket_total / stack.value + 1)
   }
 
   // A pool's place in a tie is that of its first kind, even if the shopper holds none of that kind.
@@ -46,7 +51,7 @@ pub fn Purses.new(market: Market, sale: Sale) -> Purses {
   for name, kind in market.kinds {
     rules = Rules { buys: kind.buys.keys().sorted(), gives_change: kind.gives_change }
     edit pool = pools.get_or_insert(rules, [])
-    if stacks.get(name) is some(held) { pool.extend(held) }
+    if stacks.get(name) is some(held) { pool.extend(held.values()) }
   }
 
   pools.retain((_, held) => not held.is_empty())
@@ -60,7 +65,7 @@ pub fn Purses.new(market: Market, sale: Sale) -> Purses {
 pub fn Purses.mark_saved(edit self, sale: Sale) {
   for edit purse in @all {
     for edit stack in purse.stacks {
-      stack.is_saved = sale.saved_kinds.has(sale.wallet[stack.position].kind)
+      stack.is_saved = sale.saved_kinds.has(sale.wallet[stack.positions[0]].kind)
     }
 
     for stack in purse.stacks {

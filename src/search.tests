@@ -117,7 +117,7 @@ test "a purse's handfuls make every total that it can, with the least saved and 
   for _ in 0..2000 {
     held = List.filled_by(1 + rng.below(4), position => {
       is_saved = may_save and rng.below(2) == 0
-      Held { position, value: 1 + rng.below(30), count: 1 + rng.below(6), is_saved }
+      Held { positions: [position], value: 1 + rng.below(30), count: 1 + rng.below(6), is_saved }
     })
 
     var mixes: List<(Int, Int, Int)> = [(0, 0, 0)]
