@@ -1,9 +1,7 @@
 # Notes
 
 ## Open questions about the spec
-- **Should a shopper forfeit more to save a kind?** We say no. The ticket calls a saved kind the
-  last resort before cash, but doesn't name the forfeit, so rule 7 stands. For $4 of produce, two
-  saved $2 tokens are handed over, where a $5 no-change voucher would forfeit $1.
+None.
 
 ## Rules that must always hold
 1. With no limit on the forfeit, I never pay more cash than I have to. Within my limit I pay the
@@ -42,6 +40,8 @@
 - Of the ways with the least cash and forfeit, the one that hands over least of the saved kinds
   wins, by their face value together. That comes before the change and every later tie-break, even
   between kinds with the same rules.
+- A shopper never forfeits more to save a kind, even a cent. For $4.99 of produce, a saved $10
+  voucher is handed over for $5.01 of change, where five $1 tokens would forfeit $0.01.
 - Saving only changes which pieces are handed over. A saved piece that's handed over pays for what
   it would if it weren't saved. Saving brings no warning, even if its search stops early.
 - A `save` line can be anywhere in a sale, and names one kind that the rules have. The kind needn't

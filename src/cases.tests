@@ -57,3 +57,47 @@ test "saved tokens that are typed a piece to a line are kept when a card would p
 
     """
 }
+
+test "a saved token is handed over if the vouchers would forfeit" {
+  sale = """
+    item 7 produce Corn
+    hold 2 senior 5
+    hold 1 match 2
+    save match
+    """
+  expect receipt_for(example_rules, sale) == """
+    Hand over 1 x $5.00 senior   $5.00
+      for Corn                   $5.00
+
+    Hand over 1 x $2.00 match    $2.00
+      for Corn                   $2.00
+
+    Basket                       $7.00
+    Paid by vouchers and tokens  $7.00
+    Forfeited                    $0.00
+    Change to give back          $0.00
+    Cash due                     $0.00
+
+    """
+}
+
+test "a saved voucher is broken so as not to forfeit a cent" {
+  sale = """
+    item 4.99 produce
+    hold 5 match 1
+    hold 1 health 10
+    save health
+    """
+  expect receipt_for(example_rules, sale) == """
+    Hand over 1 x $10.00 health  $10.00
+      for produce                 $4.99
+      change                      $5.01
+
+    Basket                        $4.99
+    Paid by vouchers and tokens   $4.99
+    Forfeited                     $0.00
+    Change to give back           $5.01
+    Cash due                      $0.00
+
+    """
+}
