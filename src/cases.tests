@@ -1,6 +1,7 @@
 // Sales that shoppers were let down by, or asked about, each with its whole receipt.
 import ./input
 import ./receipt { receipt }
+import ./samples { saved_in }
 import ./tender
 
 const example_rules = """
@@ -100,4 +101,39 @@ test "a saved voucher is broken so as not to forfeit a cent" {
     Cash due                      $0.00
 
     """
+}
+
+const coin_rules = """
+  goods produce dairy bread honey
+  kind senior no-change 5 buys produce honey
+  kind snap no-change 1 buys produce dairy bread honey
+  kind kids no-change 2 buys produce
+  kind quarter no-change 0.25 buys produce dairy bread
+  kind card gives-change 0.01 buys produce dairy
+  kind dime no-change 0.10 0.25 buys produce honey
+  """
+
+const saved_coins = """
+  item 8.00 produce
+  item 14.94 dairy
+  item 10.40 bread
+  item 11.65 honey
+  hold 7 senior 5
+  hold 17 snap 1
+  hold 3 kids 2
+  hold 40 quarter 0.25
+  hold 1910 card 0.01
+  hold 32 dime 0.10
+  hold 4 dime 0.25
+  save card
+  save dime
+  save quarter
+  """
+
+test "a receipt that hands over more of the saved kinds than the $8.99 that would do says so" {
+  market = input.read_market(coin_rules)
+  sale = input.read_sale(market, saved_coins)
+  hurried = tender.split(market, sale, effort: 2000)
+  expect saved_in(sale, hurried) > 899
+  expect receipt(sale, hurried).ends_with("\n\nOther pieces might keep more of the saved kinds.\n")
 }
