@@ -2,6 +2,7 @@
 import random
 import ./draws { draw_limit, draw_market, draw_sale, draw_saved, goods_names, max_unit }
 import ./market { Item, Kind, Market, Sale }
+import ./receipt { receipt }
 import ./splits { Split }
 import ./tender
 
@@ -207,6 +208,10 @@ test "so do these twenty thousand, with each of their limits" {
   for seed in 0..20_000 { expect_limits_as_model(u64(seed)) }
 }
 
+fn warns_of_saving(sale: Sale, split: Split) -> Bool {
+  receipt(sale, split).ends_with("\n\nOther pieces might keep more of the saved kinds.\n")
+}
+
 fn expect_saving_as_model(seed: u64) {
   var rng = random.new(seed)
   var market = draw_market(edit rng)
@@ -222,12 +227,14 @@ fn expect_saving_as_model(seed: u64) {
   expect outcome_of(market, sale, split) == best and split.is_lowest_cash and split.is_least_waste
   expect_no_spare_piece(market, sale, split)
   expect_remainders_last(market, sale, split)
+  expect not warns_of_saving(sale, split)
 
   // If saving can keep nothing back, it changes nothing, even in ties that the model doesn't see.
   unsaved = tender.split(market, plain)
   if outcome_of(market, sale, unsaved).saved == best.saved { expect split == unsaved }
 
-  // Wherever the searches stop, saving costs no cash, forfeits no more and brings no warning.
+  // Wherever the searches stop, saving costs no cash, forfeits no more and brings neither of the
+  // other warnings.
   effort = rng.below(2000)
   hurried = tender.split(market, sale, effort)
   before = tender.split(market, plain, effort)
@@ -239,6 +246,9 @@ fn expect_saving_as_model(seed: u64) {
     expect hurried.forfeited() == best.forfeited
   }
 
+  // The shopper hands over as little as will do or is told, and isn't told if they hand over none.
+  saved = outcome_of(market, sale, hurried).saved
+  expect if warns_of_saving(sale, hurried) { saved > 0 } else { saved == 0 or saved == best.saved }
   expect_no_spare_piece(market, sale, hurried)
 }
 
