@@ -21,6 +21,7 @@ None.
 11. Saving a kind never leaves me paying cash in its place.
 12. However my pieces are spread over `hold` lines, I pay the same cash, forfeit the same and keep
     as much of my saved kinds.
+13. I hand over as little of my saved kinds as will do, or I'm told that I might keep more.
 
 ## Other rules
 - Change can't be spent on the same basket, or a produce voucher would buy soap by way of its
@@ -43,7 +44,10 @@ None.
 - A shopper never forfeits more to save a kind, even a cent. For $4.99 of produce, a saved $10
   voucher is handed over for $5.01 of change, where five $1 tokens would forfeit $0.01.
 - Saving only changes which pieces are handed over. A saved piece that's handed over pays for what
-  it would if it weren't saved. Saving brings no warning, even if its search stops early.
+  it would if it weren't saved. Saving never brings the warning about the cash or the one about the
+  waste.
+- If the cash or the waste isn't settled, then nor is saving. So a receipt that has either of those
+  warnings, and hands over a saved piece, has the warning about saving too.
 - A `save` line can be anywhere in a sale, and names one kind that the rules have. The kind needn't
   be held, and can be named twice.
 - If the cash is known to be lowest within the limit, and only the waste is unsettled, the receipt

@@ -6,7 +6,7 @@ import ./needs { check_needs }
 import ./promises {
   accounts_for_each_stack, are_allowed, are_in_order, cashes_in_no_piece, has_lowest_cash,
   has_rooms, keeps_change_rules, keeps_limit, needs_every_piece, owns_up_to_limit, paid_from,
-  paid_toward, pays_each_item,
+  paid_toward, pays_each_item, spends_saved_piece,
 }
 import ./spares
 import ./splits { Payment, Split }
@@ -30,6 +30,7 @@ pub fn passes(market: Market, sale: Sale, split: Split) -> Bool {
 
   claim if result { keeps_change_rules(market, sale, split) }
   claim if result { has_rooms(market, sale, split) }
+  claim if result and not split.is_least_saved { spends_saved_piece(sale, split) }
   claim if result { needs_every_piece(market, sale, split) } by {
     spares.none_is_spare(market, sale, split)
   }
@@ -44,6 +45,7 @@ pub fn passes(market: Market, sale: Sale, split: Split) -> Bool {
     and check_stacks(sale, split)
     and check_change(market, sale, split)
     and check_limit(sale, split)
+    and check_saving(sale, split)
     and split.cash_due() - split.cost_of_limit == cash_floor(market, sale, split.scarce_goods)
     and check_needs(market, sale, split)
     and check_rooms(market, sale, split)
@@ -129,4 +131,20 @@ fn check_limit(sale: Sale, split: Split) -> Bool {
   if split.cost_of_limit == 0 and not split.is_lowest_cash { return false }
   limit = sale.forfeit_limit else return split.cost_of_limit == 0
   split.forfeited() <= limit
+}
+
+// More can only be kept of the saved kinds if some of them is handed over.
+fn check_saving(sale: Sale, split: Split) -> Bool {
+  claim result == (split.is_least_saved or spends_saved_piece(sale, split))
+
+  if split.is_least_saved { return true }
+  for at, tender in split.tenders {
+    if tender.count > 0
+        and sale.wallet.get(at) is some(stack)
+        and sale.saved_kinds.has(stack.kind) {
+      return true
+    }
+  }
+
+  false
 }

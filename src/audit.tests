@@ -37,6 +37,10 @@ test "a right split passes" {
   expect passes_after(_ => {})
 }
 
+test "saving can't be in doubt when no saved piece is handed over" {
+  expect not passes_after(split => split.is_least_saved = false)
+}
+
 test "change can't be spent on soap" {
   expect not passes_after(split => {
     split.payments.push(Payment { stack: 1, item: 2, amount: 100 })

@@ -114,6 +114,12 @@ pub spec fn owns_up_to_limit(market: Market, sale: Sale, split: Split) -> Bool {
   }
 }
 
+pub spec fn spends_saved_piece(sale: Sale, split: Split) -> Bool {
+  any at, tender in split.tenders {
+    tender.count > 0 and sale.wallet.get(at) is some(stack) and sale.saved_kinds.has(stack.kind)
+  }
+}
+
 // Any way to spend the pieces that are handed over, less one piece from the stack `kept`.
 pub spec fn is_possible_without(
   market: Market,

@@ -81,7 +81,7 @@ fn retyped(edit rng: random.Rng, wallet: [Stack]) -> List<Stack> {
 fn outcome(market: Market, shopper: Sale, effort: Size) -> (List<Int>, List<Bool>) {
   split = tender.split(market, shopper, effort)
   amounts = [split.cash_due(), split.forfeited(), saved_in(shopper, split), split.change()]
-  (copy amounts, [split.is_lowest_cash, split.is_least_waste])
+  (copy amounts, [split.is_lowest_cash, split.is_least_waste, split.is_least_saved])
 }
 
 test "how a wallet is typed makes no difference, wherever the searches stop" {

@@ -13,15 +13,23 @@ const cut_short_note =
 const unsure_cash_note =
   "The forfeit is within the limit, but other pieces might leave less cash due.\n"
 
+const unsure_saving_note = "Other pieces might keep more of the saved kinds.\n"
+
 // In bytes. It's more than any line of a till or a screen, so amounts couldn't line up anyway.
 const longest_aligned_label = 200
 
 // `split` has to be the answer for this sale.
 pub fn receipt(sale: Sale, split: Split) -> Text {
   rows = tender_rows(sale, split) + cash_rows(sale, split) + total_rows(sale, split)
-  text = lay_out(rows + room_rows(split))
-  if not split.is_lowest_cash { return "{text}\n{unsure_cash_note}" }
-  if split.is_least_waste { text } else { "{text}\n{cut_short_note}" }
+  var text = lay_out(rows + room_rows(split))
+  if not split.is_lowest_cash {
+    text.add("\n{unsure_cash_note}")
+  } else if not split.is_least_waste {
+    text.add("\n{cut_short_note}")
+  }
+
+  if not split.is_least_saved { text.add("\n{unsure_saving_note}") }
+  text
 }
 
 // A table pads every row to its widest, so a very long row gets a table of its own.

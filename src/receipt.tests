@@ -1,5 +1,5 @@
 import random
-import ./draws { draw_limit, draw_market, draw_sale, draw_unit }
+import ./draws { draw_limit, draw_market, draw_sale, draw_saved, draw_unit }
 import ./money { max_cents }
 import ./samples { farmers_market, item, no_change, sale, stack }
 import ./tender
@@ -46,6 +46,17 @@ test "a receipt has just one warning when the cash may not be the lowest within 
     The forfeit is within the limit, but other pieces might leave less cash due.
 
     """)
+}
+
+test "the warning about saving comes last, and not at all if no saved piece is handed over" {
+  var shopper = sale([item("honey", 800)], [stack(1, "senior", 500), stack(3, "senior", 300)])
+  shopper.saved_kinds = Set.of(["match"])
+  unsaved = receipt(shopper, tender.split(farmers_market(), shopper, effort: 0))
+  expect unsaved.ends_with(cut_short_note)
+
+  shopper.saved_kinds.add("senior")
+  expect receipt(shopper, tender.split(farmers_market(), shopper, effort: 0))
+    == "{unsaved}\nOther pieces might keep more of the saved kinds.\n"
 }
 
 // A printed line, as the cashier reads it.
@@ -159,9 +170,12 @@ fn expect_true_receipt(seed: u64) {
   var shopper = draw_sale(edit rng, market, unit)
   effort = rng.below(4000)
   shopper.forfeit_limit = draw_limit(edit rng, unit)
+  if rng.below(2) == 0 { shopper.saved_kinds = draw_saved(edit rng, market) }
   split = tender.split(market, shopper, effort)
 
-  text = receipt(shopper, split)
+  whole = receipt(shopper, split)
+  expect whole.ends_with(unsure_saving_note) == not split.is_least_saved
+  text = whole.trim_suffix("\n{unsure_saving_note}")
   expect text.ends_with(unsure_cash_note) == not split.is_lowest_cash
   expect text.ends_with(cut_short_note) == (split.is_lowest_cash and not split.is_least_waste)
   note = if split.is_lowest_cash { cut_short_note } else { unsure_cash_note }

@@ -6,7 +6,7 @@ import ./coverage { unlimited }
 import ./purses { Handful, Purse, Purses, totals }
 
 // A handful from each purse, and whether the search got far enough to know that none is better.
-pub data Choice { handfuls: List<Handful>, is_least_waste: Bool }
+pub data Choice { handfuls: List<Handful>, is_least_waste: Bool, is_least_saved: Bool = true }
 
 // `saved` is the face value that's handed over of the saved kinds. The order of the fields makes
 // any forfeit worse than any amount of that, and any of that worse than any amount of change.
@@ -42,10 +42,14 @@ pub fn choose(purses: Purses, given: [Handful], effort: Size) -> Choice {
 }
 
 // Trades a choice for one that hands over less of the stacks that are now marked as saved. It takes
-// the choice's forfeit to be the least, so it's no surer of that than the choice was.
+// the choice's forfeit to be the least, so it's no surer of anything than the choice was.
 pub fn keep_saved(purses: Purses, choice: Choice, effort: Size) -> Choice {
-  (handfuls, _) = find_best(purses, choice.handfuls, effort, is_saving: true)
-  Choice { handfuls, is_least_waste: choice.is_least_waste or wastes_nothing(purses, handfuls) }
+  (handfuls, is_finished) = find_best(purses, choice.handfuls, effort, is_saving: true)
+  Choice {
+    handfuls,
+    is_least_waste: choice.is_least_waste or wastes_nothing(purses, handfuls),
+    is_least_saved: choice.is_least_waste and is_finished,
+  }
 }
 
 // The best handfuls that were found, and whether the search finished.

@@ -232,14 +232,6 @@ test "or more change" {
   expect counts_saving("health", [item("dairy", 400)], wallet) == [0, 1]
 }
 
-// A split doesn't say whether saving stopped early, so this asks the search itself.
-fn finishes_saving(market: Market, shopper: Sale) -> Bool {
-  var purses = Purses(market, shopper)
-  plain = choose(purses, purses.everything(), tender.default_effort)
-  purses.mark_saved(shopper)
-  find_best(purses, plain.handfuls, tender.default_effort, is_saving: true).1
-}
-
 test "saving is settled for two thousand sales of up to a dozen items, with nine kinds" {
   set_time_limit(120s)
   market = busy_market()
@@ -247,7 +239,7 @@ test "saving is settled for two thousand sales of up to a dozen items, with nine
   for _ in 0..2000 {
     var shopper = busy_sale(edit rng, market, most: 12)
     shopper.saved_kinds = draw_saved(edit rng, market)
-    expect finishes_saving(market, shopper)
+    expect tender.split(market, shopper).is_least_saved
   }
 }
 

@@ -25,6 +25,9 @@ pub data Split {
   // False if the search ran out of effort, so that less cash might do within the limit.
   is_lowest_cash: Bool = true,
 
+  // False if a search ran out of effort, so that other pieces might keep more of the saved kinds.
+  is_least_saved: Bool = true,
+
   // One for each category that has any room, in the order of the market's goods.
   rooms: List<Room> = [],
 

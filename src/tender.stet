@@ -10,7 +10,7 @@ import ./market { Market, Refusal, Sale }
 import ./promises {
   accounts_for_each_stack, are_allowed, are_in_order, balances, cashes_in_no_piece, has_lowest_cash,
   has_rooms, keeps_change_rules, keeps_limit, needs_every_piece, owns_up_to_limit, pays_each_item,
-  pays_from_each_tender,
+  pays_from_each_tender, spends_saved_piece,
 }
 import ./purses { Purses }
 import ./rooms { add_rooms }
@@ -30,6 +30,8 @@ pub const default_effort = 20_000_000
 // for the lowest cash within the limit, which sets `is_lowest_cash`, and one for the least waste.
 //
 // If the answer would hand over a saved kind, a last search gets as much effort to hand over less.
+// If any is still handed over, `is_least_saved` says whether that's known to be as little as will
+// do.
 pub fn split(market: Market, sale: Sale, effort: Size = default_effort) -> Split fails Refusal {
   claim succeeds == market.accepts(sale)
   claim if succeeds and (sale.forfeit_limit is none or result.cost_of_limit == 0) {
@@ -52,6 +54,7 @@ pub fn split(market: Market, sale: Sale, effort: Size = default_effort) -> Split
   claim if succeeds { keeps_change_rules(market, sale, result) }
   claim if succeeds { needs_every_piece(market, sale, result) }
   claim if succeeds { has_rooms(market, sale, result) }
+  claim if succeeds and not result.is_least_saved { spends_saved_piece(sale, result) }
 
   // The harms: money appears or vanishes, or a piece or a no-change wallet is turned into cash.
   claim if succeeds { balances(sale, result) }
@@ -90,8 +93,17 @@ fn propose(market: Market, sale: Sale, effort: Size) -> Split {
   // Saving comes last, so that it can't take effort from the searches that settle the cash. The
   // limit's cost is carried over, so the audit would fail if saving changed the cash.
   purses.mark_saved(sale)
-  saving = itemize(sale, purses, search.keep_saved(purses, choice, effort))
-  Split { ..saving, cost_of_limit: answer.cost_of_limit, is_lowest_cash: answer.is_lowest_cash }
+  choice = search.keep_saved(purses, choice, effort)
+  var saving = itemize(sale, purses, choice)
+  saving.cost_of_limit = answer.cost_of_limit
+  saving.is_lowest_cash = answer.is_lowest_cash
+
+  // Pieces that left less cash due might also keep more.
+  if hands_over_saved(sale, saving) {
+    saving.is_least_saved = choice.is_least_saved and answer.is_lowest_cash
+  }
+
+  saving
 }
 
 fn hands_over_saved(sale: Sale, answer: Split) -> Bool {
