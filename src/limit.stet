@@ -6,9 +6,10 @@
 // Only the no-change purses are searched. The others forfeit nothing and are spent last, so they're
 // taken whole, and it's left to `search.choose` to put back what's spare.
 import ./coverage { unlimited }
+import ./effort { Effort, OutOfEffort }
 import ./money { Cents }
 import ./purses { Handful, Purse, Purses, totals }
-import ./search { Effort, OutOfEffort, options_for }
+import ./search { options_for }
 
 // A handful from each purse, and whether the search got far enough to know that none cover more.
 pub data Cover { handfuls: List<Handful>, is_most: Bool }

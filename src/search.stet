@@ -3,6 +3,7 @@
 // That's as hard as subset sum, so it's a branch and bound with a limit on its work. It starts from
 // the given handfuls and only trades them for better, so stopping early never costs cash.
 import ./coverage { unlimited }
+import ./effort { Effort, OutOfEffort, overhead }
 import ./purses { Handful, Purse, Purses, totals }
 
 // A handful from each purse, and whether the search got far enough to know that none is better.
@@ -13,12 +14,6 @@ pub data Choice { handfuls: List<Handful>, is_least_waste: Bool, is_least_saved:
 data Waste { forfeited: Int = 0, saved: Int = 0, change: Int = 0 }
 
 Waste is Ordered
-
-pub data Effort { left: Int }
-pub data OutOfEffort {}
-
-// What it costs to make a handful or set up a flow, where a stack or an edge costs 1.
-const overhead = 30
 
 // `taken` has the total that's being tried for each of the first purses.
 type Search {
@@ -87,17 +82,6 @@ fn find_best(
 
 fn wastes_nothing(purses: Purses, handfuls: [Handful]) -> Bool {
   purses.spending(handfuls) == totals(handfuls)
-}
-
-pub fn Effort.spend(edit self, cost: Int) fails OutOfEffort {
-  if cost > @left { fail OutOfEffort {} }
-  @left -= cost
-}
-
-// Finds a flow, and pays for it.
-pub fn Effort.covered(edit self, purses: Purses, amounts: [Int]) -> Int fails OutOfEffort {
-  @spend(overhead + purses.coverage.size())
-  purses.coverage.covered(amounts)
 }
 
 fn Waste.plus(self, is_change: Bool, excess: Int) -> Waste {
