@@ -1,0 +1,105 @@
+// Bounds on what each group of some piles of pieces may come to.
+//
+// A group is written as a number with a bit for each of its piles, and is a position in each list
+// here. So every pile doubles the lists, and triples the work of narrowing them.
+import ./effort { Effort, OutOfEffort, overhead }
+
+// A group's pieces only make multiples of `step`, up to `total`.
+pub data Supply { total: Int = 0, step: Int = 0 }
+
+// The supplies of every group, once some pieces are added to one pile. That can be the next new
+// one.
+pub fn with_pieces(supplies: [Supply], pile: Int, value: Int, count: Int) -> List<Supply> {
+  require pile <= supplies.size
+
+  List.filled_by(max(supplies.size, 2 * pile), group => {
+    supply = supplies[group % supplies.size]
+    if (group & pile) == 0 { return supply }
+    Supply { total: supply.total + value * count, step: supply.step.gcd(value) }
+  })
+}
+
+data Range { low: Int, high: Int }
+
+pub type Bounds { ranges: List<Range> }
+
+pub Bounds is Equal
+
+pub fn Bounds.new(supplies: [Supply]) -> Bounds {
+  Bounds { ranges: supplies.map(supply => Range { low: 0, high: supply.total }) }
+}
+
+pub fn Bounds.low(self, group: Int) -> Int { @ranges[group].low }
+
+pub fn Bounds.high(self, group: Int) -> Int { @ranges[group].high }
+
+pub fn Bounds.at_least(edit self, group: Int, low: Int) {
+  @ranges[group].low = max(@low(group), low)
+}
+
+pub fn Bounds.at_most(edit self, group: Int, high: Int) {
+  @ranges[group].high = min(@high(group), high)
+}
+
+// The bounds on the rest, once this much is taken from one pile. If that leaves only half as many
+// groups, then the last pile is used up, and a group is the same with it as without it.
+pub fn Bounds.after_taking(self, pile: Int, amount: Int, group_count: Size) -> Bounds {
+  var rest = Bounds { ranges: List.filled(group_count, Range { low: 0, high: Int.max_value() }) }
+  for group, range in @ranges {
+    taken = if (group & pile) == 0 { 0 } else { amount }
+    rest.at_least(group % group_count, range.low - taken)
+    rest.at_most(group % group_count, range.high - taken)
+  }
+
+  rest
+}
+
+// Tightens the bounds without ruling out any totals that these supplies could make within them.
+// Returns false if it finds that there are none, though it may not.
+pub fn Bounds.narrow(edit self, supplies: [Supply], edit effort: Effort) -> Bool fails OutOfEffort {
+  effort.spend(overhead + 2 * supplies.size)
+  if not @round(supplies) { return false }
+  for group in 1..supplies.size {
+    effort.spend((1 << group.count_ones()) / 4)
+
+    // This goes once through each way to cut the group in two.
+    var part = (group - 1) & group
+    while part > group - part {
+      @add_up(part, group - part)
+      part = (part - 1) & group
+    }
+
+    if @low(group) > @high(group) { return false }
+  }
+
+  @round(supplies)
+}
+
+// This is what a flow can't see. Whole dollars that have to pay $8.34 have to come to $9.
+fn Bounds.round(edit self, supplies: [Supply]) -> Bool {
+  for group, supply in supplies {
+    edit range = @ranges[group]
+    range.high = min(range.high, supply.total)
+    if supply.step > 0 {
+      range = Range {
+        low: range.low.round_up(supply.step),
+        high: range.high.round_down(supply.step),
+      }
+    }
+
+    if range.low > range.high { return false }
+  }
+
+  true
+}
+
+// Two groups with no pile in common add up to a third, so any two of them bound the other.
+fn Bounds.add_up(edit self, first: Int, second: Int) {
+  both = first + second
+  @at_least(both, @low(first) + @low(second))
+  @at_most(both, @high(first) + @high(second))
+  for (part, other) in [(first, second), (second, first)] {
+    @at_least(part, @low(both) - @high(other))
+    @at_most(part, @high(both) - @low(other))
+  }
+}
