@@ -82,7 +82,7 @@ fn first_fit(purses: Purses, limit: Cents) -> List<Handful> {
 
 // Takes pieces until they come to `payable`, and passes over any that would forfeit too much.
 fn largest_first(purse: Purse, payable: Int, allowance: Int) -> Handful {
-  var handful = Handful { counts: List.filled(purse.stacks.size, 0), total: 0 }
+  var handful = purse.nothing()
   for at, stack in purse.stacks {
     left = payable - handful.total
     if left <= 0 { break }

@@ -84,6 +84,8 @@ pub fn Purse.saved_in(self, handful: Handful) -> Int {
   saved
 }
 
+pub fn Purse.nothing(self) -> Handful { Handful { counts: List.filled(@stacks.size, 0), total: 0 } }
+
 pub fn Purse.everything(self) -> Handful {
   Handful {
     counts: @stacks.map(stack => Int(stack.count)),

@@ -111,7 +111,7 @@ fn rank(purse: Purse, handful: Handful) -> (Int, Int) {
 // No piece is added to a handful that has already reached `enough`.
 fn handfuls_from(purse: Purse, enough: Int, edit effort: Effort) -> List<Handful> {
   var by_total = Map<Int, Handful>()
-  by_total[0] = Handful { counts: List.filled(purse.stacks.size, 0), total: 0 }
+  by_total[0] = purse.nothing()
 
   // The saved stacks go last, or each total would be made again for every piece that it can keep.
   for at in List.filled_by(purse.stacks.size, at => at).sorted_by(at => purse.stacks[at].is_saved) {
