@@ -137,3 +137,59 @@ test "a receipt that hands over more of the saved kinds than the $8.99 that woul
   expect saved_in(sale, hurried) > 899
   expect receipt(sale, hurried).ends_with("\n\nOther pieces might keep more of the saved kinds.\n")
 }
+
+test "with the usual effort, it hands over just that" {
+  set_time_limit(120s)
+  expect receipt_for(coin_rules, saved_coins) == """
+    Hand over 3 x $5.00 senior    $15.00
+      for produce                  $3.35
+      for honey                   $11.65
+
+    Hand over 17 x $1.00 snap     $17.00
+      for dairy                   $14.85
+      for bread                    $2.15
+
+    Hand over 2 x $2.00 kids       $4.00
+      for produce                  $4.00
+
+    Hand over 33 x $0.25 quarter   $8.25
+      for bread                    $8.25
+
+    Hand over 9 x $0.01 card       $0.09
+      for dairy                    $0.09
+
+    Hand over 4 x $0.10 dime       $0.40
+      for produce                  $0.40
+
+    Hand over 1 x $0.25 dime       $0.25
+      for produce                  $0.25
+
+    Basket                        $44.99
+    Paid by vouchers and tokens   $44.99
+    Forfeited                      $0.00
+    Change to give back            $0.00
+    Cash due                       $0.00
+
+    """
+}
+
+test "saved tokens are kept when a card with thousands of dollars would pay" {
+  set_time_limit(120s)
+  sale = """
+    item 2100 produce
+    hold 1000000 card 0.01
+    hold 50 token 1
+    save token
+    """
+  expect receipt_for(card_rules, sale) == """
+    Hand over 210000 x $0.01 card  $2,100.00
+      for produce                  $2,100.00
+
+    Basket                         $2,100.00
+    Paid by vouchers and tokens    $2,100.00
+    Forfeited                          $0.00
+    Change to give back                $0.00
+    Cash due                           $0.00
+
+    """
+}
