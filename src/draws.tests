@@ -1,7 +1,8 @@
-// Small random markets and sales, in which kinds often overlap and tie, for the other tests.
+// Random markets and sales for the other tests. In the small ones, kinds often overlap and tie.
 import random
 import ./market { Item, Kind, Market, Sale, Stack }
-import ./money { Cents, max_cents }
+import ./money { Cents, Denomination, max_cents }
+import ./samples { item, stack }
 
 pub const goods_names: List<Text> = ["0", "1", "2"]
 
@@ -52,6 +53,38 @@ pub fn draw_limit(edit rng: random.Rng, unit: Int = 1) -> Cents? {
 // Each kind is as likely to be saved as not.
 pub fn draw_saved(edit rng: random.Rng, market: Market) -> Set<Text> {
   Set.of(market.kinds.keys().filter(_ => rng.below(2) == 0))
+}
+
+// Five kinds that each buy any goods at all, and come in up to three of these values.
+pub fn ordinary_market(edit rng: random.Rng, values: [Denomination]) -> Market {
+  goods = List.filled_by(3 + rng.below(6), number => "{number}")
+  var market = Market { goods: Set.of(goods), kinds: Map() }
+  tenths = 3 + rng.below(6)
+  for number in 0..5 {
+    buys = Set.of(goods.filter(_ => rng.below(10) < tenths))
+    denominations = Set.of(List.filled_by(1 + rng.below(3), _ => values[rng.below(values.size)]))
+    market.kinds["{number}"] = Kind { denominations, buys, gives_change: rng.below(6) == 0 }
+  }
+
+  market
+}
+
+// A dozen items, and about $20 of each kind.
+pub fn ordinary_sale(edit rng: random.Rng, market: Market) -> Sale {
+  var sale = Sale { basket: [], wallet: [] }
+  spread = 400 + rng.below(1400)
+  for _ in 0..12 {
+    sale.basket.push(item("{rng.below(market.goods.size)}", 100 + rng.below(spread)))
+  }
+
+  for name, kind in market.kinds {
+    for value in kind.denominations {
+      worth = (1400 + rng.below(1600)) / kind.denominations.size
+      sale.wallet.push(stack(max(worth / value, 1), name, value))
+    }
+  }
+
+  sale
 }
 
 fn typed(cents: Int) -> Text { "{cents / 100}.{(cents % 100).zero_pad(2)}" }

@@ -1,6 +1,6 @@
 import random
-import ./draws { draw_saved }
-import ./market { Item, Kind, Market, Sale, Stack }
+import ./draws { draw_saved, ordinary_market, ordinary_sale }
+import ./market { Item, Market, Sale, Stack }
 import ./money { Denomination, max_cents }
 import ./samples { farmers_market, item, no_change, saved_in, stack, with_change }
 import ./splits { Split }
@@ -85,38 +85,6 @@ test "but a voucher that gives change can make up the odd cents on the same good
   ]
   answer = tender.split(market, Sale { basket, wallet, forfeit_limit: 0 })
   expect (counts(answer), answer.cash_due(), answer.change()) == ([0, 2, 1, 0], 10, 50)
-}
-
-// Five kinds that each buy any goods at all, and come in up to three of these values.
-fn ordinary_market(edit rng: random.Rng, values: [Denomination]) -> Market {
-  goods = List.filled_by(3 + rng.below(6), number => "{number}")
-  var market = Market { goods: Set.of(goods), kinds: Map() }
-  tenths = 3 + rng.below(6)
-  for number in 0..5 {
-    buys = Set.of(goods.filter(_ => rng.below(10) < tenths))
-    denominations = Set.of(List.filled_by(1 + rng.below(3), _ => values[rng.below(values.size)]))
-    market.kinds["{number}"] = Kind { denominations, buys, gives_change: rng.below(6) == 0 }
-  }
-
-  market
-}
-
-// A dozen items, and about $20 of each kind.
-fn ordinary_sale(edit rng: random.Rng, market: Market) -> Sale {
-  var sale = Sale { basket: [], wallet: [] }
-  spread = 400 + rng.below(1400)
-  for _ in 0..12 {
-    sale.basket.push(item("{rng.below(market.goods.size)}", 100 + rng.below(spread)))
-  }
-
-  for name, kind in market.kinds {
-    for value in kind.denominations {
-      worth = (1400 + rng.below(1600)) / kind.denominations.size
-      sale.wallet.push(stack(max(worth / value, 1), name, value))
-    }
-  }
-
-  sale
 }
 
 test "the lowest cash is known for thousands of ordinary sales, at markets of all sorts" {

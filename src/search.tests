@@ -1,9 +1,9 @@
 import random
-import ./draws { draw_market, draw_sale, draw_saved }
-import ./market { Item, Market, Sale, Stack }
+import ./draws { draw_market, draw_sale, draw_saved, ordinary_market, ordinary_sale }
+import ./market { Item, Kind, Market, Sale, Stack }
 import ./money { Denomination }
 import ./purses { Held, Rules }
-import ./samples { farmers_market, item, no_change, sale, stack, with_change }
+import ./samples { farmers_market, item, no_change, sale, saved_in, stack, with_change }
 import ./tender
 
 // How many pieces of each stack are handed over.
@@ -252,4 +252,42 @@ test "a card's balance, held as cents, is spent before saved dollars with the sa
   wallet: List<Stack> = [stack(80, "wic", 100), stack(balance, "card", 1)]
   shopper = Sale { basket: [item("dairy", 12_050)], wallet, saved_kinds: Set.of([kind]) }
   expect tender.split(market, shopper).tenders.map(each => Int(each.count)) == expected
+}
+
+// The tests of sales with coins use a small part of the usual effort, which a search often uses up.
+const little_effort = tender.default_effort / 20
+
+test "saving is settled for ordinary sales, whether in dollars, coins or a card's cents" {
+  set_time_limit(120s)
+  values: List<Denomination> = each([100, 200, 500], [5, 10, 25, 100, 500], [1, 25, 100, 200, 500])
+  var rng = random.new(1)
+  for _ in 0..500 {
+    market = ordinary_market(edit rng, values)
+    shopper = Sale { ..ordinary_sale(edit rng, market), saved_kinds: draw_saved(edit rng, market) }
+    answer = tender.split(market, shopper, little_effort)
+    expect answer.is_least_waste and answer.is_least_saved
+  }
+}
+
+test "no saved piece is handed over if the others do as well, whatever a card's balance" {
+  set_time_limit(120s)
+  var rng = random.new(1)
+  for _ in 0..200 {
+    var market = ordinary_market(edit rng, [100, 200, 500])
+    var shopper = ordinary_sale(edit rng, market)
+    shopper.saved_kinds = draw_saved(edit rng, market)
+
+    // The card has the rules of another kind. It may have millions, and so may the basket.
+    scale = Int(10).pow(rng.below(6))
+    market.kinds["card"] = Kind { ..market.kinds.values()[0], denominations: Set.of([1]) }
+    shopper.wallet.push(stack(rng.below(20_000 * scale), "card", 1))
+    for edit bought in shopper.basket { bought.price *= scale }
+
+    others = shopper.wallet.filter(held => not shopper.saved_kinds.has(held.kind))
+    without = tender.split(market, Sale { ..shopper, wallet: others }, little_effort)
+    answer = tender.split(market, shopper, little_effort)
+    is_needless =
+      (without.cash_due(), without.forfeited()) <= (answer.cash_due(), answer.forfeited())
+    expect answer.is_least_saved and is_needless == (saved_in(shopper, answer) == 0)
+  }
 }
