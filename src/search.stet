@@ -1,7 +1,9 @@
 // Of the handfuls that cover just as much as some given ones do, finds those that waste least.
 //
 // That's as hard as subset sum, so it's a branch and bound with a limit on its work. It starts from
-// the given handfuls and only trades them for better, so stopping early never costs cash.
+// the given handfuls and only trades them for better, so stopping early never costs cash. If it
+// does stop early, the search in bisect.stet goes on from its best.
+import ./bisect { Cost, Found, minimize }
 import ./coverage { unlimited }
 import ./effort { Effort, OutOfEffort, overhead }
 import ./purses { Handful, Purse, Purses, totals }
@@ -47,7 +49,7 @@ pub fn keep_saved(purses: Purses, choice: Choice, effort: Size) -> Choice {
   }
 }
 
-// The best handfuls that were found, and whether the search finished.
+// The best handfuls that were found, and whether their waste, or their saved value, is settled.
 fn find_best(
   purses: Purses,
   given: [Handful],
@@ -77,7 +79,39 @@ fn find_best(
   // A search that stopped early may have left a spare piece in its best choice.
   var handfuls = if search.options.size == purses.all.size { search.best_handfuls() } else { start }
   purses.put_back_spares(edit handfuls)
-  (handfuls, is_finished)
+  if is_finished { (handfuls, true) } else { bisect_from(purses, handfuls, effort, is_saving) }
+}
+
+fn bisect_from(
+  purses: Purses,
+  given: [Handful],
+  effort: Size,
+  is_saving: Bool,
+) -> (List<Handful>, Bool) {
+  fixed: List<Cost> = if is_saving { [:cash, :forfeit] } else { [:cash] }
+  var costs: List<Cost> = [if is_saving { :saved } else { :forfeit }, :handed]
+  for at in 0..purses.all.size { costs.push(:kept(at)) }
+  limits = fixed.map(cost => (cost, cost.of(purses, given)))
+  Found { handfuls: found, settled } = minimize(purses, given, limits, costs, effort)
+
+  // If the search within a limit stopped early, these may cover more, which isn't what was asked.
+  if Cost.cash.of(purses, found) < Cost.cash.of(purses, given) { return (copy given, false) }
+  var handfuls = found
+  purses.put_back_spares(edit handfuls)
+  if settled.has(:handed) {
+    for at, purse in purses.all { handfuls[at] = best_ranked(purse, handfuls[at], effort) }
+  }
+
+  (handfuls, settled.has(if is_saving { :saved } else { :handed }))
+}
+
+// Bisection settles a purse's total, and not which pieces make it. That's only the last tie-break,
+// and a card's cents would use up any effort, so it gets little.
+fn best_ranked(purse: Purse, handful: Handful, effort: Size) -> Handful {
+  var share = Effort { left: effort / 16 }
+  options = handfuls_from(purse, handful.total, edit share) catch _ { return handful }
+  options.first_where(option => option.total == handful.total)
+    else panic("the purse makes that total")
 }
 
 fn wastes_nothing(purses: Purses, handfuls: [Handful]) -> Bool {

@@ -291,3 +291,23 @@ test "no saved piece is handed over if the others do as well, whatever a card's 
     expect answer.is_least_saved and is_needless == (saved_in(shopper, answer) == 0)
   }
 }
+
+test "bisection chooses the very pieces that a search by flows does" {
+  set_time_limit(120s)
+  is_saving = each(false, true)
+  var rng = random.new(1)
+  for _ in 0..1000 {
+    var market = ordinary_market(edit rng, [50, 100, 200, 300, 400, 500])
+    market.kinds["1"] = Kind { ..market.kinds.values()[0], denominations: Set.of([100, 300, 400]) }
+    shopper = Sale { ..ordinary_sale(edit rng, market), saved_kinds: draw_saved(edit rng, market) }
+    var purses = Purses(market, shopper)
+    var given = purses.everything()
+    if is_saving {
+      given = choose(purses, given, tender.default_effort).handfuls
+      purses.mark_saved(shopper)
+    }
+
+    expect bisect_from(purses, given, tender.default_effort, is_saving)
+      == find_best(purses, given, tender.default_effort, is_saving)
+  }
+}

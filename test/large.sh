@@ -51,25 +51,38 @@ awk 'BEGIN {
 size=$("$PROGRAM" rules sale | wc -c)
 [ "$size" -gt 100000 ] && [ "$size" -lt 500000 ] || { echo "the receipt has $size bytes"; exit 1; }
 
-# Sixty unrelated denominations and a price with an odd cent: too many totals to try, and none fits.
-awk 'BEGIN {
-  printf "goods produce\nkind odd no-change" > "rules"
-  print "item 3000000.01 produce"
-  for (i = 1; i <= 60; i++) {
-    value = (i * i * i * 7919) % 400000 + 1
-    printf " %d", value > "rules"
-    print "hold 1 odd", value
-  }
-  print " buys produce" > "rules"
-}' > sale
+# One item at this price, and sixty unrelated denominations that each end in these cents.
+sixty_pieces() {
+  awk -v price="$1" -v cents="$2" 'BEGIN {
+    printf "goods produce\nkind odd no-change" > "rules"
+    print "item", price, "produce"
+    for (i = 1; i <= 60; i++) {
+      value = ((i * i * i * 7919) % 400000 + 1) "." cents
+      printf " %s", value > "rules"
+      print "hold 1 odd", value
+    }
+    print " buys produce" > "rules"
+  }' > sale
+}
+
+# Whole dollars have too many totals to list, but can do no better than the next dollar up.
+sixty_pieces 3000000.01 00
+"$PROGRAM" rules sale > out
+expect_line 'Forfeited $0.99'
+expect_line 'Cash due $0.00'
+[ "$(grep -c 'pieces might' out)" = 0 ]
+
+# With a cent each, they can't make seventy cents, and there are too many totals to show that.
+sixty_pieces 3000000.70 01
 "$PROGRAM" rules sale > out
 expect_line 'Cash due $0.00'
 grep -q 'other pieces might forfeit less' out
 
-# Saving its only kind costs no cash, wherever that search stops.
+# Saving its only kind costs no cash, wherever that search stops, and has its own warning.
 { cat sale; echo 'save odd'; } > saving
 "$PROGRAM" rules saving > out
 expect_line 'Cash due $0.00'
+[ "$(tail -n 1 out)" = 'Other pieces might keep more of the saved kinds.' ]
 
 # With a limit, that search can't know that the cash is lowest either. The limit is still kept.
 echo 'forfeit-limit 0' >> sale
@@ -100,3 +113,17 @@ awk 'BEGIN {
 "$PROGRAM" rules sale > out
 expect_line 'Hand over 100000 x $1.00 snap $100,000.00'
 expect_line 'Cash due $0.00'
+
+# The largest basket, and a card that's $1.50 short of it. Only two of 50,000 saved tokens go.
+cat > rules <<'END'
+goods produce
+kind token no-change 1 buys produce
+kind card no-change 0.01 buys produce
+END
+awk 'BEGIN {
+  print "item 40000000 produce\nhold 3999999850 card 0.01\nsave token"
+  for (i = 0; i < 50000; i++) print "hold 1 token 1"
+}' > sale
+"$PROGRAM" rules sale > out
+expect_line 'Hand over 3999999800 x $0.01 card $39,999,998.00'
+[ "$(tail -n 1 out | tr -s ' ')" = 'Cash due $0.00' ]
