@@ -193,3 +193,140 @@ test "saved tokens are kept when a card with thousands of dollars would pay" {
 
     """
 }
+
+test "a limit costs nothing if eight kinds in whole dollars can pay without a forfeit" {
+  set_time_limit(120s)
+  rules = """
+    goods produce dairy bread honey meat eggs plants
+    kind a no-change 4 buys produce bread honey
+    kind b no-change 1 10 buys produce dairy bread meat
+    kind c no-change 1 4 buys produce honey plants
+    kind d no-change 1 2 buys produce honey meat
+    kind e no-change 1 buys dairy bread meat eggs plants
+    kind f no-change 1 10 buys produce dairy honey eggs
+    kind g gives-change 4 buys produce honey
+    kind h no-change 1 5 buys produce dairy bread honey meat eggs plants
+    """
+  sale = """
+    item 14.25 dairy
+    item 12.25 plants
+    item 1 bread
+    item 9.75 meat
+    item 31.25 produce
+    item 10.25 eggs
+    hold 8 a 4
+    hold 11 b 1
+    hold 1 b 10
+    hold 5 c 1
+    hold 3 c 4
+    hold 9 d 1
+    hold 4 d 2
+    hold 12 e 1
+    hold 6 f 1
+    hold 1 f 10
+    hold 6 g 4
+    hold 12 h 1
+    hold 2 h 5
+    forfeit-limit 0
+    """
+  expect receipt_for(rules, sale) == """
+    Hand over 7 x $4.00 a        $28.00
+      for bread                   $0.75
+      for produce                $27.25
+
+    Hand over 4 x $1.00 b         $4.00
+      for dairy                   $4.00
+
+    Hand over 1 x $10.00 b       $10.00
+      for dairy                  $10.00
+
+    Hand over 3 x $4.00 c        $12.00
+      for plants                 $12.00
+
+    Hand over 2 x $1.00 d         $2.00
+      for meat                    $1.75
+      for produce                 $0.25
+
+    Hand over 4 x $2.00 d         $8.00
+      for meat                    $8.00
+
+    Hand over 1 x $1.00 e         $1.00
+      for plants                  $0.25
+      for bread                   $0.25
+      for eggs                    $0.50
+
+    Hand over 1 x $10.00 f       $10.00
+      for dairy                   $0.25
+      for eggs                    $9.75
+
+    Hand over 1 x $4.00 g         $4.00
+      for produce                 $3.75
+      change                      $0.25
+
+    Basket                       $78.75
+    Paid by vouchers and tokens  $78.75
+    Forfeited                     $0.00
+    Change to give back           $0.25
+    Cash due                      $0.00
+
+    """
+}
+
+test "an ordinary sale with a limit and a few quarters gets no warning" {
+  set_time_limit(120s)
+  rules = """
+    goods dairy bread honey meat eggs
+    kind baker no-change 0.25 2 buys bread honey
+    kind health gives-change 2 buys eggs meat
+    kind kids no-change 0.25 1 buys bread dairy
+    kind farm no-change 0.25 2 buys eggs
+    kind snap no-change 2 5 buys bread dairy honey meat
+    """
+  sale = """
+    item 18.60 bread
+    item 10.60 dairy
+    item 15.90 eggs
+    hold 7 baker 0.25
+    hold 11 baker 2
+    hold 7 health 2
+    hold 3 kids 0.25
+    hold 21 kids 1
+    hold 5 farm 0.25
+    hold 8 farm 2
+    hold 7 snap 2
+    hold 2 snap 5
+    forfeit-limit 0
+    """
+  expect receipt_for(rules, sale) == """
+    Hand over 2 x $0.25 baker     $0.50
+      for bread                   $0.50
+
+    Hand over 9 x $2.00 baker    $18.00
+      for bread                  $18.00
+
+    Hand over 1 x $2.00 health    $2.00
+      for eggs                    $1.90
+      change                      $0.10
+
+    Hand over 2 x $0.25 kids      $0.50
+      for dairy                   $0.50
+
+    Hand over 10 x $1.00 kids    $10.00
+      for bread                   $0.10
+      for dairy                   $9.90
+
+    Hand over 7 x $2.00 farm     $14.00
+      for eggs                   $14.00
+
+    Pay in cash                   $0.20
+      for dairy                   $0.20
+
+    Basket                       $45.10
+    Paid by vouchers and tokens  $44.90
+    Forfeited                     $0.00
+    Change to give back           $0.10
+    Cash due                      $0.20
+      because of the limit        $0.20
+
+    """
+}
