@@ -55,12 +55,12 @@ pub fn draw_saved(edit rng: random.Rng, market: Market) -> Set<Text> {
   Set.of(market.kinds.keys().filter(_ => rng.below(2) == 0))
 }
 
-// Five kinds that each buy any goods at all, and come in up to three of these values.
-pub fn ordinary_market(edit rng: random.Rng, values: [Denomination]) -> Market {
+// Kinds that each buy any goods at all, and come in up to three of these values.
+pub fn ordinary_market(edit rng: random.Rng, values: [Denomination], kinds: Size = 5) -> Market {
   goods = List.filled_by(3 + rng.below(6), number => "{number}")
   var market = Market { goods: Set.of(goods), kinds: Map() }
   tenths = 3 + rng.below(6)
-  for number in 0..5 {
+  for number in 0..kinds {
     buys = Set.of(goods.filter(_ => rng.below(10) < tenths))
     denominations = Set.of(List.filled_by(1 + rng.below(3), _ => values[rng.below(values.size)]))
     market.kinds["{number}"] = Kind { denominations, buys, gives_change: rng.below(6) == 0 }

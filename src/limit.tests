@@ -2,7 +2,7 @@ import random
 import ./draws { draw_saved, ordinary_market, ordinary_sale }
 import ./market { Item, Market, Sale, Stack }
 import ./money { Denomination, max_cents }
-import ./samples { farmers_market, item, no_change, saved_in, stack, with_change }
+import ./samples { farmers_market, item, little_effort, no_change, saved_in, stack, with_change }
 import ./splits { Split }
 import ./tender { default_effort }
 
@@ -96,6 +96,66 @@ test "the lowest cash is known for thousands of ordinary sales, at markets of al
     var sale = ordinary_sale(edit rng, market)
     sale.forfeit_limit = rng.below(2) * rng.below(100)
     expect tender.split(market, sale).is_lowest_cash
+  }
+}
+
+// Each kind buys few goods, so the one that gives change often can't make up the others' odd cents.
+fn market_with_coins(edit rng: random.Rng, kinds: Size, coins: [Denomination]) -> Market {
+  var market = ordinary_market(edit rng, [100, 200], kinds)
+  for name, edit kind in market.kinds {
+    kind.buys.retain(_ => rng.below(2) == 0)
+    kind.denominations.add(coins[rng.below(coins.size)])
+    kind.gives_change = name == "0"
+  }
+
+  market
+}
+
+test "a limit is settled with few coins or many, and holding more never costs cash" {
+  set_time_limit(120s)
+  kinds: Size = each(5, 8)
+  coins: List<Denomination> = each([25], [1, 5, 10, 25])
+  var rng = random.new(1)
+  for _ in 0..150 {
+    market = market_with_coins(edit rng, kinds, coins)
+    var sale = ordinary_sale(edit rng, market)
+    sale.forfeit_limit = rng.below(2) * rng.below(25)
+    sale.saved_kinds = draw_saved(edit rng, market)
+    var fewer = copy sale
+    for edit held in fewer.wallet {
+      if held.value < 100 { held.count = min(held.count, rng.below(12)) }
+    }
+
+    answers = [sale, fewer].map(it => tender.split(market, it, little_effort))
+    expect answers.all(it => it.is_lowest_cash and it.is_least_waste and it.is_least_saved)
+    expect answers[0].cash_due() <= answers[1].cash_due()
+  }
+}
+
+test "so it is for any dozen items, with the wallet that once got a needless warning" {
+  set_time_limit(120s)
+  var market = Market { goods: Set.of(["bread", "dairy", "eggs", "honey", "meat"]), kinds: Map() }
+  market.kinds["baker"] = no_change([25, 200], ["bread", "honey"])
+  market.kinds["health"] = with_change([200], ["eggs", "meat"])
+  market.kinds["kids"] = no_change([25, 100], ["bread", "dairy"])
+  market.kinds["farm"] = no_change([25, 200], ["eggs"])
+  market.kinds["snap"] = no_change([200, 500], ["bread", "dairy", "honey", "meat"])
+  wallet: List<Stack> = [
+    stack(7, "baker", 25),
+    stack(11, "baker", 200),
+    stack(7, "health", 200),
+    stack(3, "kids", 25),
+    stack(21, "kids", 100),
+    stack(5, "farm", 25),
+    stack(8, "farm", 200),
+    stack(7, "snap", 200),
+    stack(2, "snap", 500),
+  ]
+  var rng = random.new(1)
+  for _ in 0..200 {
+    basket = List.filled_by(12, _ => item(market.goods.keys()[rng.below(3)], 100 + rng.below(601)))
+    answer = tender.split(market, Sale { basket, wallet, forfeit_limit: 0 }, little_effort)
+    expect answer.is_lowest_cash and answer.is_least_waste
   }
 }
 

@@ -2,6 +2,10 @@
 import ./market { Item, Kind, Market, Sale, Stack }
 import ./money { Cents, Denomination }
 import ./splits { Split }
+import ./tender
+
+// The tests of sales with coins use a small part of the usual effort, which a search often uses up.
+pub const little_effort = tender.default_effort / 20
 
 pub fn no_change(denominations: [Denomination], buys: List<Text>) -> Kind {
   Kind { denominations: Set.of(denominations), buys: Set.of(buys), gives_change: false }

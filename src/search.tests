@@ -3,7 +3,7 @@ import ./draws { draw_market, draw_sale, draw_saved, ordinary_market, ordinary_s
 import ./market { Item, Kind, Market, Sale, Stack }
 import ./money { Denomination }
 import ./purses { Held, Rules }
-import ./samples { farmers_market, item, no_change, sale, saved_in, stack, with_change }
+import ./samples { farmers_market, item, little_effort, no_change, sale, saved_in, stack, with_change }
 import ./tender
 
 // How many pieces of each stack are handed over.
@@ -253,9 +253,6 @@ test "a card's balance, held as cents, is spent before saved dollars with the sa
   shopper = Sale { basket: [item("dairy", 12_050)], wallet, saved_kinds: Set.of([kind]) }
   expect tender.split(market, shopper).tenders.map(each => Int(each.count)) == expected
 }
-
-// The tests of sales with coins use a small part of the usual effort, which a search often uses up.
-const little_effort = tender.default_effort / 20
 
 test "saving is settled for ordinary sales, whether in dollars, coins or a card's cents" {
   set_time_limit(120s)
