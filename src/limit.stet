@@ -2,9 +2,11 @@
 //
 // A flow can't settle that, so it's a branch and bound with a limit on its work. It only ever holds
 // handfuls that keep within the limit, so stopping early can cost cash, but never breaks the limit.
+// If it does stop early, the search in bisect.stet goes on from its best.
 //
 // Only the no-change purses are searched. The others forfeit nothing and are spent last, so they're
 // taken whole, and it's left to `search.choose` to put back what's spare.
+import ./bisect { minimize }
 import ./coverage { unlimited }
 import ./effort { Effort, OutOfEffort }
 import ./money { Cents }
@@ -58,9 +60,12 @@ pub fn cover_within(purses: Purses, limit: Cents, effort: Size) -> Cover {
     best: start,
   }
 
-  var is_most = true
-  search.visit(Standing { allowance: limit, reach }) catch _ { is_most = false }
-  Cover { handfuls: search.best, is_most }
+  search.visit(Standing { allowance: limit, reach }) catch _ {
+    found = minimize(purses, search.best, [(:forfeit, Int(limit))], [:cash], effort)
+    return Cover { handfuls: found.handfuls, is_most: found.settled.has(:cash) }
+  }
+
+  Cover { handfuls: search.best, is_most: true }
 }
 
 // A fair answer that takes no effort. Each no-change purse in turn gives all that it can.

@@ -3,7 +3,9 @@ import ./draws { draw_market, draw_sale, draw_saved, ordinary_market, ordinary_s
 import ./market { Item, Kind, Market, Sale, Stack }
 import ./money { Denomination }
 import ./purses { Held, Rules }
-import ./samples { farmers_market, item, little_effort, no_change, sale, saved_in, stack, with_change }
+import ./samples {
+  farmers_market, item, little_effort, no_change, sale, saved_in, stack, with_change,
+}
 import ./tender
 
 // How many pieces of each stack are handed over.
