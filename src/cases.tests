@@ -1,4 +1,4 @@
-// Sales that shoppers were let down by, or asked about, each with its whole receipt.
+// Sales that shoppers were let down by, or asked about, and their receipts.
 import ./input
 import ./receipt { receipt }
 import ./samples { saved_in }
@@ -329,4 +329,41 @@ test "an ordinary sale with a limit and a few quarters gets no warning" {
       because of the limit        $0.20
 
     """
+}
+
+test "an ordinary sale with a few coins of every kind gets no warning" {
+  set_time_limit(120s)
+  rules = """
+    goods produce dairy bread honey meat
+    kind a no-change 0.10 2 buys produce dairy
+    kind b no-change 0.01 2 buys dairy bread
+    kind c gives-change 0.01 2 buys produce dairy bread meat
+    kind d no-change 0.01 2 buys bread honey meat
+    kind e no-change 0.05 2 buys dairy honey
+    """
+  sale = """
+    item 9.75 produce
+    item 21.24 dairy
+    item 26.29 bread
+    item 11.56 honey
+    item 2.42 meat
+    hold 2 a 0.10
+    hold 12 a 2
+    hold 8 b 0.01
+    hold 10 b 2
+    hold 7 c 0.01
+    hold 10 c 2
+    hold 12 d 0.01
+    hold 12 d 2
+    hold 9 e 0.05
+    hold 10 e 2
+    save b
+    save c
+    """
+  expect receipt_for(rules, sale).ends_with("""
+    Forfeited                     $0.00
+    Change to give back           $0.74
+    Cash due                      $0.00
+
+    """)
 }
