@@ -268,6 +268,24 @@ test "saving is settled for ordinary sales, whether in dollars, coins or a card'
   }
 }
 
+test "so it is when every kind has a few coins, too few to make up most amounts" {
+  set_time_limit(120s)
+  var rng = random.new(1)
+  for _ in 0..300 {
+    var market = ordinary_market(edit rng, [200])
+    var shopper = ordinary_sale(edit rng, market)
+    shopper.saved_kinds = draw_saved(edit rng, market)
+    for name, edit kind in market.kinds {
+      coin = [1, 1, 5, 10][rng.below(4)]
+      kind.denominations.add(coin)
+      shopper.wallet.push(stack(1 + rng.below(12), name, coin))
+    }
+
+    answer = tender.split(market, shopper, little_effort / 10)
+    expect answer.is_least_waste and answer.is_least_saved
+  }
+}
+
 test "no saved piece is handed over if the others do as well, whatever a card's balance" {
   set_time_limit(120s)
   var rng = random.new(1)
