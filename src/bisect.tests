@@ -30,10 +30,12 @@ fn costs_of(costs: [Cost], purses: Purses, handfuls: [Handful]) -> List<Int> {
 
 test "costs in any order are as low as those of any mix, as far as they're said to be settled" {
   set_time_limit(120s)
+  unit = each(1, 30)  // With the second, just the smaller pieces are coins.
   var rng = random.new(1)
   for _ in 0..2000 {
-    market = draw_market(edit rng)
-    sale = Sale { ..draw_sale(edit rng, market), saved_kinds: draw_saved(edit rng, market) }
+    market = draw_market(edit rng, unit)
+    var sale = draw_sale(edit rng, market, unit)
+    sale.saved_kinds = draw_saved(edit rng, market)
     var purses = Purses(market, sale)
     purses.mark_saved(sale)
     mixes = every_mix(purses)

@@ -4,8 +4,12 @@
 // here. So every pile doubles the lists, and triples the work of narrowing them.
 import ./effort { Effort, OutOfEffort, overhead }
 
-// A group's pieces only make multiples of `step`, up to `total`.
-pub data Supply { total: Int = 0, step: Int = 0 }
+// A group's pieces only make multiples of `step`, up to `total`. One penny makes that step a cent,
+// so this also has what the coins come to, and the step of the other pieces. No pieces have a step
+// of 0.
+pub data Supply { total: Int = 0, step: Int = 0, coins: Int = 0, large_step: Int = 0 }
+
+const largest_coin = 99
 
 // The supplies of every group, once some pieces are added to one pile. That can be the next new
 // one.
@@ -13,13 +17,28 @@ pub fn with_pieces(supplies: [Supply], pile: Int, value: Int, count: Int) -> Lis
   require pile <= supplies.size
 
   List.filled_by(max(supplies.size, 2 * pile), group => {
-    supply = supplies[group % supplies.size]
+    var supply = supplies[group % supplies.size]
     if (group & pile) == 0 { return supply }
-    Supply { total: supply.total + value * count, step: supply.step.gcd(value) }
+    supply.total += value * count
+    supply.step = supply.step.gcd(value)
+    if value <= largest_coin {
+      supply.coins += value * count
+    } else {
+      supply.large_step = supply.large_step.gcd(value)
+    }
+
+    supply
   })
 }
 
 data Range { low: Int, high: Int }
+
+// Leaves out any ends that are more than `slack` above a multiple of the step.
+fn Range.round(edit self, step: Int, slack: Int) {
+  if step == 0 { return }
+  @low = max(@low, (@low - slack).round_up(step))
+  @high = min(@high, @high.round_down(step) + slack)
+}
 
 pub type Bounds { ranges: List<Range> }
 
@@ -80,13 +99,8 @@ fn Bounds.round(edit self, supplies: [Supply]) -> Bool {
   for group, supply in supplies {
     edit range = @ranges[group]
     range.high = min(range.high, supply.total)
-    if supply.step > 0 {
-      range = Range {
-        low: range.low.round_up(supply.step),
-        high: range.high.round_down(supply.step),
-      }
-    }
-
+    range.round(supply.step, 0)
+    range.round(supply.large_step, supply.coins)
     if range.low > range.high { return false }
   }
 

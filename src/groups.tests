@@ -33,19 +33,28 @@ test "two piles that each fall short of their odd cents can't make up a whole do
   expect not narrows(edit bounds, supplies)
 }
 
+test "a few pennies don't make up the rest of a dollar" {
+  supplies = supplies_of([100, 1])
+  var bounds = Bounds(supplies)
+  bounds.at_least(0b11, 210)
+  bounds.at_most(0b11, 550)
+  expect narrows(edit bounds, supplies) and (bounds.low(0b11), bounds.high(0b11)) == (300, 509)
+}
+
 fn total_of(group: Int, totals: [Int]) -> Int {
   List.filled_by(totals.size, at => totals[at] * ((group >> at) & 1)).sum()
 }
 
 test "totals that keep within the bounds are never ruled out, as their piles are taken" {
+  spread = each(20, 500)
   var rng = random.new(1)
   for _ in 0..2000 {
-    values = List.filled_by(1 + rng.below(5), _ => 1 + rng.below(12))
+    values = List.filled_by(1 + rng.below(5), _ => (1 + rng.below(12)) * [1, 25][rng.below(2)])
     var totals = values.map(value => value * rng.below(10))
     var bounds = Bounds(supplies_of(values))
     for group in 0..1 << values.size {
-      bounds.at_least(group, total_of(group, totals) - rng.below(20))
-      bounds.at_most(group, total_of(group, totals) + rng.below(20))
+      bounds.at_least(group, total_of(group, totals) - rng.below(spread))
+      bounds.at_most(group, total_of(group, totals) + rng.below(spread))
     }
 
     while totals.last() is some(last) {
