@@ -46,8 +46,8 @@ None.
 - Saving only changes which pieces are handed over. A saved piece that's handed over pays for what
   it would if it weren't saved. Saving never brings the warning about the cash or the one about the
   waste.
-- If the cash or the waste isn't settled, then nor is saving. So a receipt that has either of those
-  warnings, and hands over a saved piece, has the warning about saving too.
+- If the cash or the forfeit may not be least, then nor may the saved value, so a receipt that hands
+  over a saved piece has the warning about saving too.
 - A `save` line can be anywhere in a sale, and names one kind that the rules have. The kind needn't
   be held, and can be named twice.
 - If the cash is known to be lowest within the limit, and only the waste is unsettled, the receipt

@@ -42,10 +42,11 @@ pub fn choose(purses: Purses, given: [Handful], effort: Size) -> Choice {
 // the choice's forfeit to be the least, so it's no surer of anything than the choice was.
 pub fn keep_saved(purses: Purses, choice: Choice, effort: Size) -> Choice {
   (handfuls, is_finished) = find_best(purses, choice.handfuls, effort, is_saving: true)
+  is_least_forfeit = choice.is_least_waste or Cost.forfeit.of(purses, choice.handfuls) == 0
   Choice {
     handfuls,
     is_least_waste: choice.is_least_waste or wastes_nothing(purses, handfuls),
-    is_least_saved: choice.is_least_waste and is_finished,
+    is_least_saved: is_least_forfeit and is_finished,
   }
 }
 

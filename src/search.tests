@@ -328,3 +328,15 @@ test "bisection chooses the very pieces that a search by flows does" {
       == find_best(purses, given, tender.default_effort, is_saving)
   }
 }
+
+test "saving can be settled when the change isn't, but not when the forfeit isn't" {
+  (price, is_known) = each((700, true), (150, false))
+  basket: List<Item> = [item("honey", price), item("dairy", 120)]
+  wallet: List<Stack> = [stack(9, "senior", 300), stack(9, "senior", 400), stack(1, "health", 500)]
+  shopper = Sale { basket, wallet, saved_kinds: Set.of(["health"]) }
+  var purses = Purses(farmers_market(), shopper)
+  handfuls = choose(purses, purses.everything(), tender.default_effort).handfuls
+  purses.mark_saved(shopper)
+  saving = keep_saved(purses, Choice { handfuls, is_least_waste: false }, tender.default_effort)
+  expect saving.is_least_saved == is_known
+}
