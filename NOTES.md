@@ -17,7 +17,8 @@ None.
 8. I never forfeit more than my limit.
 9. If I add goods of one category up to the room shown, the same pieces and the same cash pay for it
    all, and I get the same change.
-10. If I save nothing, I get the receipt that I did before kinds could be saved.
+10. If I save nothing, I get the receipt that I did before kinds could be saved, unless a search
+    stopped early then.
 11. Saving a kind never leaves me paying cash in its place.
 12. However my pieces are spread over `hold` lines, I pay the same cash, forfeit the same and keep
     as much of my saved kinds.
@@ -28,7 +29,8 @@ None.
   change. Change and cash due are shown apart, and one is never taken off the other.
 - When a token and a voucher that gives change are both needed, the token is spent in full, and the
   excess is the voucher's. So a $5 token and a $5 voucher for $5.01 of produce give $4.99 of change.
-- The receipt doesn't warn when only a tie-break is unsettled, since the shopper loses no money.
+- The receipt doesn't warn when only the choice between unsaved kinds, or of the fewest pieces, is
+  unsettled, since the shopper loses no money. Nor does it if saving leaves the change unsettled.
 - A cent of cash is worth a whole token, unless a limit forbids it. With no limit, a $5.00 no-change
   token is spent on the last $0.01, and $4.99 is forfeited.
 - Matching tokens aren't earned in the sale, or tied to another payment. They're pieces that the

@@ -1,4 +1,6 @@
 # Reviews
+Each review describes the commit that it names. The owner has since settled every question below,
+and NOTES.md has the rules.
 
 ## 2027-01-06, at d82ab34: no bug found
 
