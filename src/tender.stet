@@ -32,6 +32,8 @@ pub const default_effort = 20_000_000
 // If the answer would hand over a saved kind, a last search gets as much effort to hand over less.
 // If any is still handed over, `is_least_saved` says whether that's known to be as little as will
 // do.
+//
+// Any of those searches that stops early gets as much effort again, to go on by bisection.
 pub fn split(market: Market, sale: Sale, effort: Size = default_effort) -> Split fails Refusal {
   claim succeeds == market.accepts(sale)
   claim if succeeds and (sale.forfeit_limit is none or result.cost_of_limit == 0) {
