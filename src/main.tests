@@ -49,6 +49,92 @@ test "a sale from standard input gets a receipt" with scenarios {
   })
 }
 
+test "a tie goes to the most restricted kind, and to its fewest pieces" with scenarios {
+  sale = "item 4.50 produce Kale\nhold 9 snap 1\nhold 9 match 1\nhold 9 match 2\n"
+  expected = """
+    Hand over 1 x $1.00 match    $1.00
+      for Kale                   $0.50
+      forfeited                  $0.50
+
+    Hand over 2 x $2.00 match    $4.00
+      for Kale                   $4.00
+
+    Basket                       $4.50
+    Paid by vouchers and tokens  $4.50
+    Forfeited                    $0.50
+    Change to give back          $0.00
+    Cash due                     $0.00
+
+    Room for more produce        $0.50
+
+    """
+  with_tool(() => {
+    expect run_command("rules", input: sale) == CommandResult { stdout: expected }
+  })
+}
+
+test "a kind with the rules of an earlier one takes that one's place in a tie" with scenarios {
+  more = "kind wic no-change 5 buys produce dairy\nkind fmnp no-change 5 buys produce honey\n"
+  sale = "item 5 produce Corn\nhold 1 wic 5\nhold 1 fmnp 5\n"
+  expected = """
+    Hand over 1 x $5.00 fmnp     $5.00
+      for Corn                   $5.00
+
+    Basket                       $5.00
+    Paid by vouchers and tokens  $5.00
+    Forfeited                    $0.00
+    Change to give back          $0.00
+    Cash due                     $0.00
+
+    """
+  with_tool(() => {
+    write_file("rules", concat([example_rules, more]))
+    expect run_command("rules", input: sale) == CommandResult { stdout: expected }
+  })
+}
+
+test "a sale in a file can have odd line endings, names, prices and counts" with scenarios {
+  basket = "item $2.5 produce #2 peppers\ritem 0 bread Sample\nitem 4.25 produce\r\n"
+  rest = "item 1 produce Basil\nhold 0 senior 5\nhold 2 match 2\nhold 1 match 2"
+  expected = """
+    Hand over 2 x $2.00 match    $4.00
+      for #2 peppers             $2.50
+      for produce                $1.50
+
+    Hand over 1 x $2.00 match    $2.00
+      for produce                $2.00
+
+    Pay in cash                  $1.75
+      for produce                $0.75
+      for Basil                  $1.00
+
+    Basket                       $7.75
+    Paid by vouchers and tokens  $6.00
+    Forfeited                    $0.00
+    Change to give back          $0.00
+    Cash due                     $1.75
+
+    """
+  with_tool(() => {
+    write_file("sale", "# Stall 4\r\n{basket}{rest}")
+    expect run_command("rules sale") == CommandResult { stdout: expected }
+  })
+}
+
+test "an empty sale gets a receipt with just its totals" with scenarios {
+  expected = """
+    Basket                       $0.00
+    Paid by vouchers and tokens  $0.00
+    Forfeited                    $0.00
+    Change to give back          $0.00
+    Cash due                     $0.00
+
+    """
+  with_tool(() => {
+    expect run_command("rules", input: "") == CommandResult { stdout: expected }
+  })
+}
+
 const five_kinds = """
   goods produce dairy bread honey crafts
   kind match no-change 2 buys produce
@@ -430,6 +516,8 @@ test "each kind of failure has its message and its exit code" with scenarios {
   with_tool(() => {
     expect run_command("rules", input: "\nhold 1 match 5")
       == refused(1, "sale, line 2: match doesn't come in $5.00")
+    expect run_command("rules", input: "item 4 produce Kale\n\nhold 1 match 5\n")
+      == refused(1, "sale, line 3: match doesn't come in $5.00")
     expect run_command("rules", input: "forfeit-limit 1.00\nitem 5.05 produce\nforfeit-limit 1.00")
       == refused(1, "sale, line 3: the sale already has a limit")
     expect run_command(

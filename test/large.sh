@@ -2,6 +2,8 @@
 # Runs the built program, $PROGRAM, on sales far beyond any real one.
 set -eu
 
+receipts=$(dirname "$0")/receipts
+
 expect_line() {
   tr -s ' ' < out | grep -qxF -- "$1" || { echo "expected '$1', but got: $(tail out)"; exit 1; }
 }
@@ -83,12 +85,14 @@ grep -q 'other pieces might forfeit less' out
 "$PROGRAM" rules saving > out
 expect_line 'Cash due $0.00'
 [ "$(tail -n 1 out)" = 'Other pieces might keep more of the saved kinds.' ]
+diff "$receipts/unsure_saving.txt" out
 
 # With a limit, that search can't know that the cash is lowest either. The limit is still kept.
 echo 'forfeit-limit 0' >> sale
 "$PROGRAM" rules sale > out
 expect_line 'Forfeited $0.00'
 expect_line 'The forfeit is within the limit, but other pieces might leave less cash due.'
+diff "$receipts/unsure_cash.txt" out
 
 # A token that may buy 20,000 categories, which are all in the basket, has room for each of them.
 awk 'BEGIN {
