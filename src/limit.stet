@@ -10,8 +10,8 @@ import ./bisect { minimize }
 import ./coverage { unlimited }
 import ./effort { Effort, OutOfEffort }
 import ./money { Cents }
+import ./options { options_for }
 import ./purses { Handful, Purse, Purses, totals }
-import ./search { options_for }
 
 // A handful from each purse, and whether the search got far enough to know that none cover more.
 pub data Cover { handfuls: List<Handful>, is_most: Bool }

@@ -5,8 +5,9 @@
 // does stop early, the search in bisect.stet goes on from its best.
 import ./bisect { Cost, Found, minimize }
 import ./coverage { unlimited }
-import ./effort { Effort, OutOfEffort, overhead }
-import ./purses { Handful, Purse, Purses, totals }
+import ./effort { Effort, OutOfEffort }
+import ./options { best_ranked, options_for }
+import ./purses { Handful, Purses, totals }
 
 // A handful from each purse, and whether the search got far enough to know that none is better.
 pub data Choice { handfuls: List<Handful>, is_least_waste: Bool, is_least_saved: Bool = true }
@@ -26,8 +27,8 @@ type Search {
   target: Int,
   can_get_change: Bool,  // False if every cent of the kinds that give change has to be spent.
   effort: Effort,
-  options: List<List<Handful>> = [],
-  saved_in_options: List<List<Int>> = [],
+  options: List<List<Handful>>,
+  saved_in_options: List<List<Int>>,
   taken: List<Int> = [],
   best: List<Int>,
   best_waste: Waste,
@@ -57,28 +58,17 @@ fn find_best(
   effort: Size,
   is_saving: Bool,
 ) -> (List<Handful>, Bool) {
-  everything = purses.everything()
-  full = totals(everything)
   var start = copy given
   purses.put_back_spares(edit start)
-
-  var search = Search {
-    purses,
-    full,
-    unsaved: List.filled_by(full.size, at => full[at] - purses.all[at].saved_in(everything[at])),
-    is_saving,
-    target: purses.coverage.covered(totals(start)),
-    can_get_change: waste_of(purses, everything).change > 0,
-    effort: Effort { left: effort },
-    best: totals(start),
-    best_waste: waste_of(purses, start),
+  var search = Search(purses, start, effort, is_saving) catch _ {
+    return bisect_from(purses, start, effort, is_saving)
   }
 
   var is_finished = true
-  search.run() catch _ { is_finished = false }
+  search.visit(0, Waste {}) catch _ { is_finished = false }
 
   // A search that stopped early may have left a spare piece in its best choice.
-  var handfuls = if search.options.size == purses.all.size { search.best_handfuls() } else { start }
+  var handfuls = search.best_handfuls()
   purses.put_back_spares(edit handfuls)
   if is_finished { (handfuls, true) } else { bisect_from(purses, handfuls, effort, is_saving) }
 }
@@ -106,15 +96,6 @@ fn bisect_from(
   (handfuls, settled.has(if is_saving { :saved } else { :handed }))
 }
 
-// Bisection settles a purse's total, and not which pieces make it. That's only the last tie-break,
-// and a card's cents would use up any effort, so it gets little.
-fn best_ranked(purse: Purse, handful: Handful, effort: Size) -> Handful {
-  var share = Effort { left: effort / 16 }
-  options = handfuls_from(purse, handful.total, edit share) catch _ { return handful }
-  options.first_where(option => option.total == handful.total)
-    else panic("the purse makes that total")
-}
-
 fn wastes_nothing(purses: Purses, handfuls: [Handful]) -> Bool {
   purses.spending(handfuls) == totals(handfuls)
 }
@@ -137,58 +118,31 @@ fn waste_of(purses: Purses, handfuls: [Handful]) -> Waste {
   waste
 }
 
-// Of two handfuls with the same total, the one with the lower of these is better.
-fn rank(purse: Purse, handful: Handful) -> (Int, Int) {
-  (purse.saved_in(handful), handful.counts.sum())
-}
-
-// For each total that the purse can make, the handful with the best rank, smallest total first.
-// No piece is added to a handful that has already reached `enough`.
-fn handfuls_from(purse: Purse, enough: Int, edit effort: Effort) -> List<Handful> {
-  var by_total = Map<Int, Handful>()
-  by_total[0] = purse.nothing()
-
-  // The saved stacks go last, or each total would be made again for every piece that it can keep.
-  for at in List.filled_by(purse.stacks.size, at => at).sorted_by(at => purse.stacks[at].is_saved) {
-    stack = purse.stacks[at]
-    effort.spend(by_total.size * (overhead + purse.stacks.size))
-
-    // The largest bases go first. So a total that's already known was reached with more of this
-    // stack to spare, and has been built on. Going on from it would only repeat that work.
-    for base in by_total.values().sorted_by(handful => -handful.total) {
-      var handful = copy base
-      while handful.counts[at] < stack.count and handful.total < enough {
-        effort.spend(overhead + purse.stacks.size)
-        handful.counts[at] += 1
-        handful.total += stack.value
-        if by_total.get(handful.total) is some(known)
-            and rank(purse, known) <= rank(purse, handful) {
-          break
-        }
-
-        by_total[handful.total] = handful
-      }
-    }
+// Listing every purse's options comes out of the same effort, and may use it all up.
+fn Search.new(purses: Purses, start: [Handful], most_effort: Size, is_saving: Bool) -> Search
+    fails OutOfEffort {
+  var effort = Effort { left: most_effort }
+  var options = List<List<Handful>>(), saved_in_options = List<List<Int>>()
+  for at, purse in purses.all {
+    options.push(options_for(purses, at, edit effort))
+    saved_in_options.push(options[at].map(handful => purse.saved_in(handful)))
   }
 
-  by_total.values().sorted_by(handful => handful.total)
-}
-
-// The handfuls that are worth trying from the purse at this position, smallest total first.
-pub fn options_for(purses: Purses, at: Size, edit effort: Effort) -> List<Handful> {
-  var alone = List.filled(purses.all.size, 0)
-  alone[at] = unlimited
-  enough = effort.covered(purses, alone)
-  handfuls_from(purses.all[at], enough, edit effort)
-}
-
-fn Search.run(edit self) fails OutOfEffort {
-  for at, purse in @purses.all {
-    @options.push(options_for(@purses, at, edit @effort))
-    @saved_in_options.push(@options[at].map(handful => purse.saved_in(handful)))
+  everything = purses.everything()
+  full = totals(everything)
+  Search {
+    purses,
+    full,
+    unsaved: List.filled_by(full.size, at => full[at] - purses.all[at].saved_in(everything[at])),
+    is_saving,
+    target: purses.coverage.covered(totals(start)),
+    can_get_change: waste_of(purses, everything).change > 0,
+    effort,
+    options,
+    saved_in_options,
+    best: totals(start),
+    best_waste: waste_of(purses, start),
   }
-
-  @visit(0, Waste {})
 }
 
 fn Search.covered(edit self, amounts: [Int]) -> Int fails OutOfEffort {
