@@ -4,37 +4,11 @@
 // cents only fail to fit several purses later. This finds the least of a cost by bisection, asking
 // each time whether any handfuls keep within bounds on every group of purses. It's hardly slowed by
 // many pieces, but each purse triples its work, so it's no use for much more than a dozen.
+import ./costs { Cost }
 import ./coverage { unlimited }
 import ./effort { Effort, OutOfEffort }
 import ./groups { Bounds, Supply, with_pieces }
 import ./purses { Handful, Purses, totals }
-
-// Something that handfuls should have less of. None can be below 0.
-pub type Cost =
-  | cash  // Beyond what the whole wallet would leave due.
-  | forfeit
-  | saved       // The face value that's handed over of the saved kinds.
-  | handed      // That of every kind. With the same cash and forfeit, more of it is more change.
-  | kept(Size)  // What's left in the purse at this position.
-
-pub fn Cost.of(self, purses: Purses, handfuls: [Handful]) -> Int {
-  amounts = totals(handfuls)
-  match self {
-    :cash => {
-      purses.coverage.covered(totals(purses.everything())) - purses.coverage.covered(amounts)
-    }
-    :forfeit => {
-      tokens = List.filled_by(amounts.size, at => {
-        if purses.all[at].rules.gives_change { 0 } else { amounts[at] }
-      })
-
-      tokens.sum() - purses.coverage.covered(tokens)
-    }
-    :saved => List.filled_by(amounts.size, at => purses.all[at].saved_in(handfuls[at])).sum()
-    :handed => amounts.sum()
-    :kept(at) => purses.all[at].everything().total - amounts[at]
-  }
-}
 
 // The best handfuls that were found, and the costs that are known to be least for them.
 pub data Found { handfuls: List<Handful>, settled: List<Cost> }

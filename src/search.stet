@@ -3,7 +3,8 @@
 // That's as hard as subset sum, so it's a branch and bound with a limit on its work. It starts from
 // the given handfuls and only trades them for better, so stopping early never costs cash. If it
 // does stop early, the search in bisect.stet goes on from its best.
-import ./bisect { Cost, Found, minimize }
+import ./bisect { Found, minimize }
+import ./costs { Cost, Waste, waste_of }
 import ./coverage { unlimited }
 import ./effort { Effort, OutOfEffort }
 import ./options { best_ranked, options_for }
@@ -11,12 +12,6 @@ import ./purses { Handful, Purses, totals }
 
 // A handful from each purse, and whether the search got far enough to know that none is better.
 pub data Choice { handfuls: List<Handful>, is_least_waste: Bool, is_least_saved: Bool = true }
-
-// `saved` is the face value that's handed over of the saved kinds. The order of the fields makes
-// any forfeit worse than any amount of that, and any of that worse than any amount of change.
-data Waste { forfeited: Int = 0, saved: Int = 0, change: Int = 0 }
-
-Waste is Ordered
 
 // `taken` has the total that's being tried for each of the first purses.
 type Search {
@@ -98,24 +93,6 @@ fn bisect_from(
 
 fn wastes_nothing(purses: Purses, handfuls: [Handful]) -> Bool {
   purses.spending(handfuls) == totals(handfuls)
-}
-
-fn Waste.plus(self, is_change: Bool, excess: Int) -> Waste {
-  if is_change {
-    Waste { ..self, change: @change + excess }
-  } else {
-    Waste { ..self, forfeited: @forfeited + excess }
-  }
-}
-
-fn waste_of(purses: Purses, handfuls: [Handful]) -> Waste {
-  var waste = Waste {}
-  for at, spent in purses.spending(handfuls) {
-    waste = waste.plus(purses.all[at].rules.gives_change, handfuls[at].total - spent)
-    waste.saved += purses.all[at].saved_in(handfuls[at])
-  }
-
-  waste
 }
 
 // Listing every purse's options comes out of the same effort, and may use it all up.
