@@ -4,14 +4,42 @@
 // cents only fail to fit several purses later. This finds the least of a cost by bisection, asking
 // each time whether any handfuls keep within bounds on every group of purses. It's hardly slowed by
 // many pieces, but each purse triples its work, so it's no use for much more than a dozen.
-import ./costs { Cost }
+import ./costs { Cost, Found }
 import ./coverage { unlimited }
 import ./effort { Effort, OutOfEffort }
 import ./groups { Bounds, Supply, with_pieces }
+import ./options { best_ranked }
 import ./purses { Handful, Purses, totals }
 
-// The best handfuls that were found, and the costs that are known to be least for them.
-pub data Found { handfuls: List<Handful>, settled: List<Cost> }
+// Goes on from the best that search.stet found. Without raising any of the `fixed` costs, it lowers
+// one more, and then breaks the ties as that search does. The answer covers just as much as the
+// given handfuls, and has no spare piece if they have none.
+pub fn bisect_from(
+  purses: Purses,
+  given: [Handful],
+  fixed: [Cost],
+  lowered: Cost,
+  effort: Size,
+) -> Found {
+  var costs: List<Cost> = [lowered, :handed]
+  for at in 0..purses.all.size { costs.push(:kept(at)) }
+  limits = fixed.map(cost => (cost, cost.of(purses, given)))
+  var found = minimize(purses, given, limits, costs, effort)
+
+  // If the search within a limit stopped early, these may cover more, which isn't what was asked.
+  if Cost.cash.of(purses, found.handfuls) < Cost.cash.of(purses, given) {
+    return Found { handfuls: copy given, settled: [] }
+  }
+
+  purses.put_back_spares(edit found.handfuls)
+  if found.settled.has(:handed) {
+    for at, purse in purses.all {
+      found.handfuls[at] = best_ranked(purse, found.handfuls[at], effort)
+    }
+  }
+
+  found
+}
 
 // Lowers each of `costs` in turn, without raising an earlier one or going over any of `limits`.
 // The given handfuls have to keep within those, and are only traded for better. The answer may have

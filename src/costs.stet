@@ -28,6 +28,9 @@ pub fn Cost.of(self, purses: Purses, handfuls: [Handful]) -> Int {
   }
 }
 
+// The best handfuls that were found, and the costs that are known to be least for them.
+pub data Found { handfuls: List<Handful>, settled: List<Cost> }
+
 // `saved` is the face value that's handed over of the saved kinds. The order of the fields makes
 // any forfeit worse than any amount of that, and any of that worse than any amount of change.
 pub data Waste { forfeited: Int = 0, saved: Int = 0, change: Int = 0 }

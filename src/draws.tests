@@ -87,6 +87,31 @@ pub fn ordinary_sale(edit rng: random.Rng, market: Market) -> Sale {
   sale
 }
 
+// An ordinary market in which two kinds have the same rules, and a sale there that saves some
+// kinds.
+pub fn sale_with_twin_kinds(edit rng: random.Rng) -> (Market, Sale) {
+  var market = ordinary_market(edit rng, [50, 100, 200, 300, 400, 500])
+  market.kinds["1"] = Kind { ..market.kinds.values()[0], denominations: Set.of([100, 300, 400]) }
+  sale = Sale { ..ordinary_sale(edit rng, market), saved_kinds: draw_saved(edit rng, market) }
+  (market, sale)
+}
+
+// A sale of up to `most` items, with up to that many pieces in each stack.
+pub fn busy_sale(edit rng: random.Rng, market: Market, most: Int) -> Sale {
+  goods = market.goods.keys() + ["produce", "produce"]
+  var sale = Sale { basket: [], wallet: [] }
+  for _ in 0..=rng.below(most) {
+    sale.basket.push(item(goods[rng.below(goods.size)], 100 + rng.below(1100)))
+  }
+
+  for name, kind in market.kinds {
+    if rng.below(5) == 0 { continue }
+    for value in kind.denominations { sale.wallet.push(stack(rng.below(most + 1), name, value)) }
+  }
+
+  sale
+}
+
 fn typed(cents: Int) -> Text { "{cents / 100}.{(cents % 100).zero_pad(2)}" }
 
 // A drawn kind may buy nothing, which the format can't say, so each also buys goods that no sale

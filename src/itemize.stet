@@ -2,8 +2,8 @@
 import ./market { Sale }
 import ./money { Cents }
 import ./purses { Handful, Purses, totals }
-import ./search { Choice }
 import ./splits { Need, Payment, Split, Tender }
+import ./waste { Choice }
 
 // What's left of a stack's money or of an item's price, and its position in the sale.
 data Balance { position: Size, left: Int }

@@ -5,7 +5,7 @@
 // If it does stop early, the search in bisect.stet goes on from its best.
 //
 // Only the no-change purses are searched. The others forfeit nothing and are spent last, so they're
-// taken whole, and it's left to `search.choose` to put back what's spare.
+// taken whole, and it's left to waste.stet to put back what's spare.
 import ./bisect { minimize }
 import ./coverage { unlimited }
 import ./effort { Effort, OutOfEffort }

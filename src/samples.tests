@@ -25,6 +25,17 @@ pub fn farmers_market() -> Market {
   market
 }
 
+// Nine programs at one market, with what each may buy.
+pub fn busy_market() -> Market {
+  var market = farmers_market()
+  market.kinds["kids"] = no_change([200], ["produce"])
+  market.kinds["fmnp"] = no_change([400], ["produce"])
+  market.kinds["rx"] = no_change([500], ["produce"])
+  market.kinds["wic"] = no_change([100], ["dairy", "bread"])
+  market.kinds["credit"] = with_change([500], market.goods.keys())
+  market
+}
+
 pub fn item(goods: Str, price: Cents) -> Item { Item { name: goods, goods, price } }
 
 pub fn stack(count: Size, kind: Str, value: Denomination) -> Stack { Stack { kind, value, count } }

@@ -14,8 +14,9 @@ import ./promises {
 }
 import ./purses { Purses }
 import ./rooms { add_rooms }
-import ./search
+import ./saving { keep_saved }
 import ./splits { Split }
+import ./waste { choose }
 
 // Enough for one search to run for about a third of a second.
 pub const default_effort = 20_000_000
@@ -78,13 +79,13 @@ pub fn split(market: Market, sale: Sale, effort: Size = default_effort) -> Split
 
 fn propose(market: Market, sale: Sale, effort: Size) -> Split {
   var purses = Purses(market, sale)
-  var choice = search.choose(purses, purses.everything(), effort)
+  var choice = choose(purses, purses.everything(), effort)
   var answer = itemize(sale, purses, choice)
   if sale.forfeit_limit is some(limit) and answer.forfeited() > limit {
     // Any handfuls that waste less than the cover's also keep within the limit.
     lowest_cash = answer.cash_due()
     cover = cover_within(purses, limit, effort)
-    choice = search.choose(purses, cover.handfuls, effort)
+    choice = choose(purses, cover.handfuls, effort)
     answer = itemize(sale, purses, choice)
     answer.cost_of_limit = answer.cash_due() - lowest_cash
     answer.is_lowest_cash = cover.is_most
@@ -95,7 +96,7 @@ fn propose(market: Market, sale: Sale, effort: Size) -> Split {
   // Saving comes last, so that it can't take effort from the searches that settle the cash. The
   // limit's cost is carried over, so the audit would fail if saving changed the cash.
   purses.mark_saved(sale)
-  choice = search.keep_saved(purses, choice, effort)
+  choice = keep_saved(purses, choice, effort)
   var saving = itemize(sale, purses, choice)
   saving.cost_of_limit = answer.cost_of_limit
   saving.is_lowest_cash = answer.is_lowest_cash
