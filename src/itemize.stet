@@ -1,16 +1,17 @@
-// Turns a handful from each purse into a Split, which says what each stack pays toward each item.
+// Works out from a handful from each purse what each stack pays toward each item.
 import ./market { Sale }
 import ./money { Cents }
 import ./purses { Handful, Purses, totals }
-import ./splits { Need, Payment, Split, Tender }
-import ./waste { Choice }
+import ./splits { Need, Payment, Tender }
+
+// The parts of a Split that say who pays what.
+pub data Itemized { tenders: List<Tender>, payments: List<Payment>, cash: List<Cents> }
 
 // What's left of a stack's money or of an item's price, and its position in the sale.
 data Balance { position: Size, left: Int }
 
 // The handfuls must have no spare piece, so that no stack's excess is as much as one of its pieces.
-pub fn itemize(sale: Sale, purses: Purses, choice: Choice) -> Split {
-  handfuls = choice.handfuls
+pub fn itemize(sale: Sale, purses: Purses, handfuls: [Handful]) -> Itemized {
   var tenders = List.filled(sale.wallet.size, Tender {})
   var funds = List.filled(handfuls.size, Deque<Balance>())
   for payer, purse in purses.all {
@@ -57,14 +58,12 @@ pub fn itemize(sale: Sale, purses: Purses, choice: Choice) -> Split {
     for debt in owed { cash[debt.position] = debt.left }
   }
 
-  scarce_goods = purses.coverage.scarce_goods(totals(purses.everything()))
-  needs = needs_of(purses, handfuls, tenders)
-  Split { tenders, payments, cash, scarce_goods, needs, is_least_waste: choice.is_least_waste }
+  Itemized { tenders, payments, cash }
 }
 
 // A handful is needed for the goods that would be scarce without it. Most handfuls may buy goods
 // that are scarce already, and those share one need, which saves a flow for each.
-fn needs_of(purses: Purses, handfuls: [Handful], tenders: [Tender]) -> List<Need> {
+pub fn needs_of(purses: Purses, handfuls: [Handful], tenders: [Tender]) -> List<Need> {
   amounts = totals(handfuls)
   var common = Need { goods: purses.coverage.scarce_goods(amounts), stacks: [] }
   var needs = List<Need>()

@@ -7,14 +7,12 @@
 // Only the no-change purses are searched. The others forfeit nothing and are spent last, so they're
 // taken whole, and it's left to waste.stet to put back what's spare.
 import ./bisect { minimize }
+import ./costs { Found }
 import ./coverage { unlimited }
 import ./effort { Effort, OutOfEffort }
 import ./money { Cents }
 import ./options { options_for }
 import ./purses { Handful, Purse, Purses, totals }
-
-// A handful from each purse, and whether the search got far enough to know that none cover more.
-pub data Cover { handfuls: List<Handful>, is_most: Bool }
 
 // Where the handfuls that have been taken so far leave things.
 data Standing {
@@ -40,7 +38,7 @@ type Search {
   best_covered: Int,
 }
 
-pub fn cover_within(purses: Purses, limit: Cents, effort: Size) -> Cover {
+pub fn cover_within(purses: Purses, limit: Cents, effort: Size) -> Found {
   full = totals(purses.everything())
   reach = purses.coverage.covered(full)
   no_change_count = purses.all.count(purse => not purse.rules.gives_change)
@@ -61,11 +59,10 @@ pub fn cover_within(purses: Purses, limit: Cents, effort: Size) -> Cover {
   }
 
   search.visit(Standing { allowance: limit, reach }) catch _ {
-    found = minimize(purses, search.best, [(:forfeit, Int(limit))], [:cash], effort)
-    return Cover { handfuls: found.handfuls, is_most: found.settled.has(:cash) }
+    return minimize(purses, search.best, [(:forfeit, Int(limit))], [:cash], effort)
   }
 
-  Cover { handfuls: search.best, is_most: true }
+  Found { handfuls: search.best, settled: [:cash] }
 }
 
 // A fair answer that takes no effort. Each no-change purse in turn gives all that it can.

@@ -4,22 +4,11 @@ import ./costs { Cost, Found, Waste }
 import ./effort { OutOfEffort }
 import ./purses { Handful, Purses }
 import ./search { Search, improve }
-import ./waste { Choice, wastes_nothing }
-
-// It takes the choice's forfeit to be the least, so it's no surer of anything than the choice was.
-pub fn keep_saved(purses: Purses, choice: Choice, effort: Size) -> Choice {
-  Found { handfuls, settled } = least_saved(purses, choice.handfuls, effort)
-  is_least_forfeit = choice.is_least_waste or Cost.forfeit.of(purses, choice.handfuls) == 0
-  Choice {
-    handfuls,
-    is_least_waste: choice.is_least_waste or wastes_nothing(purses, handfuls),
-    is_least_saved: is_least_forfeit and settled.has(:saved),
-  }
-}
 
 // Of the handfuls that leave just as much cash due as the given ones and forfeit no more, finds
 // those that hand over least of the saved kinds. It takes the given forfeit to be the least.
 pub fn least_saved(purses: Purses, given: [Handful], effort: Size) -> Found {
+  if Cost.saved.of(purses, given) == 0 { return Found { handfuls: copy given, settled: [:saved] } }
   unsaved = purses.all.map(purse => {
     everything = purse.everything()
     everything.total - purse.saved_in(everything)

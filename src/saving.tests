@@ -6,7 +6,7 @@ import ./samples {
   busy_market, farmers_market, item, little_effort, no_change, saved_in, stack, with_change,
 }
 import ./tender
-import ./waste { choose, least_waste }
+import ./waste { least_waste }
 
 // The same as `counts`, with one kind saved. Kids is like match, and gift is like health.
 fn counts_saving(kind: Text, basket: List<Item>, wallet: List<Stack>) -> List<Int> {
@@ -120,16 +120,4 @@ test "bisection chooses the very pieces that the first search for saving does" {
     expect bisected.handfuls == searched.handfuls
     expect bisected.settled.has(:saved) and searched.settled.has(:saved)
   }
-}
-
-test "saving can be settled when the change isn't, but not when the forfeit isn't" {
-  (price, is_known) = each((700, true), (150, false))
-  basket: List<Item> = [item("honey", price), item("dairy", 120)]
-  wallet: List<Stack> = [stack(9, "senior", 300), stack(9, "senior", 400), stack(1, "health", 500)]
-  shopper = Sale { basket, wallet, saved_kinds: Set.of(["health"]) }
-  var purses = Purses(farmers_market(), shopper)
-  handfuls = choose(purses, purses.everything(), tender.default_effort).handfuls
-  purses.mark_saved(shopper)
-  saving = keep_saved(purses, Choice { handfuls, is_least_waste: false }, tender.default_effort)
-  expect saving.is_least_saved == is_known
 }

@@ -4,19 +4,17 @@ pub module
 
 import ./audit
 import ./books
-import ./itemize { itemize }
-import ./limit { cover_within }
+import ./findings { run_searches }
+import ./itemize { Itemized, itemize, needs_of }
 import ./market { Market, Refusal, Sale }
 import ./promises {
   accounts_for_each_stack, are_allowed, are_in_order, balances, cashes_in_no_piece, has_lowest_cash,
   has_rooms, keeps_change_rules, keeps_limit, needs_every_piece, owns_up_to_limit, pays_each_item,
   pays_from_each_tender, spends_saved_piece,
 }
-import ./purses { Purses }
+import ./purses { Purses, totals }
 import ./rooms { add_rooms }
-import ./saving { keep_saved }
 import ./splits { Split }
-import ./waste { choose }
 
 // Enough for one search to run for about a third of a second.
 pub const default_effort = 20_000_000
@@ -79,36 +77,18 @@ pub fn split(market: Market, sale: Sale, effort: Size = default_effort) -> Split
 
 fn propose(market: Market, sale: Sale, effort: Size) -> Split {
   var purses = Purses(market, sale)
-  var choice = choose(purses, purses.everything(), effort)
-  var answer = itemize(sale, purses, choice)
-  if sale.forfeit_limit is some(limit) and answer.forfeited() > limit {
-    // Any handfuls that waste less than the cover's also keep within the limit.
-    lowest_cash = answer.cash_due()
-    cover = cover_within(purses, limit, effort)
-    choice = choose(purses, cover.handfuls, effort)
-    answer = itemize(sale, purses, choice)
-    answer.cost_of_limit = answer.cash_due() - lowest_cash
-    answer.is_lowest_cash = cover.is_most
+  findings = run_searches(edit purses, sale, effort)
+  Itemized { tenders, payments, cash } = take itemize(sale, purses, findings.saving.handfuls)
+  needs = needs_of(purses, findings.saving.handfuls, tenders)
+  Split {
+    tenders,
+    payments,
+    cash,
+    scarce_goods: purses.coverage.scarce_goods(totals(purses.everything())),
+    needs,
+    cost_of_limit: findings.cost_of_limit,
+    is_lowest_cash: findings.is_lowest_cash(),
+    is_least_waste: findings.is_least_waste(purses),
+    is_least_saved: findings.is_least_saved(purses),
   }
-
-  if not hands_over_saved(sale, answer) { return answer }
-
-  // Saving comes last, so that it can't take effort from the searches that settle the cash. The
-  // limit's cost is carried over, so the audit would fail if saving changed the cash.
-  purses.mark_saved(sale)
-  choice = keep_saved(purses, choice, effort)
-  var saving = itemize(sale, purses, choice)
-  saving.cost_of_limit = answer.cost_of_limit
-  saving.is_lowest_cash = answer.is_lowest_cash
-
-  // Pieces that left less cash due might also keep more.
-  if hands_over_saved(sale, saving) {
-    saving.is_least_saved = choice.is_least_saved and answer.is_lowest_cash
-  }
-
-  saving
-}
-
-fn hands_over_saved(sale: Sale, answer: Split) -> Bool {
-  answer.payments.any(payment => sale.saved_kinds.has(sale.wallet[payment.stack].kind))
 }

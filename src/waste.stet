@@ -1,16 +1,8 @@
 // The search for the least forfeit, and then the least change. It's made as if nothing were saved.
 import ./bisect { bisect_from }
 import ./costs { Found }
-import ./purses { Handful, Purses, totals }
+import ./purses { Handful, Purses }
 import ./search { improve }
-
-// A handful from each purse, and whether the search got far enough to know that none is better.
-pub data Choice { handfuls: List<Handful>, is_least_waste: Bool, is_least_saved: Bool = true }
-
-pub fn choose(purses: Purses, given: [Handful], effort: Size) -> Choice {
-  Found { handfuls, settled } = least_waste(purses, given, effort)
-  Choice { handfuls, is_least_waste: settled.has(:handed) or wastes_nothing(purses, handfuls) }
-}
 
 // Of the handfuls that leave just as much cash due as the given ones, finds those that waste least.
 pub fn least_waste(purses: Purses, given: [Handful], effort: Size) -> Found {
@@ -25,8 +17,4 @@ pub fn least_waste(purses: Purses, given: [Handful], effort: Size) -> Found {
 
 fn bisect_waste(purses: Purses, given: [Handful], effort: Size) -> Found {
   bisect_from(purses, given, fixed: [:cash], lowered: :forfeit, effort: effort)
-}
-
-pub fn wastes_nothing(purses: Purses, handfuls: [Handful]) -> Bool {
-  purses.spending(handfuls) == totals(handfuls)
 }

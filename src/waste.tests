@@ -2,6 +2,7 @@ import random
 import ./draws { busy_sale, draw_market, draw_sale, draw_saved, sale_with_twin_kinds }
 import ./market { Item, Stack }
 import ./money { Denomination }
+import ./purses { totals }
 import ./samples { busy_market, farmers_market, item, no_change, sale, stack }
 import ./tender
 
@@ -57,8 +58,8 @@ test "handfuls that cover less than the wallet could are traded for others that 
   wallet: List<Stack> = [stack(1, "match", 200), stack(3, "senior", 300), stack(9, "snap", 100)]
   purses = Purses(farmers_market(), sale([item("produce", 900)], wallet))
   given = [(0, 0), (0, 0), (5, 500)].map(((count, total)) => Handful { counts: [count], total })
-  choice = choose(purses, given, tender.default_effort)
-  expect totals(choice.handfuls) == [200, 300, 0] and choice.is_least_waste
+  found = least_waste(purses, given, tender.default_effort)
+  expect totals(found.handfuls) == [200, 300, 0] and found.settled.has(:handed)
 }
 
 test "whole dollars aren't searched for the odd cents that they can't make" {
