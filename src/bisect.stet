@@ -64,11 +64,11 @@ pub fn minimize(
   found
 }
 
-// A purse's saved pieces, or its others. A pile's position among the piles is its bit in a group.
+// A purse's saved lots, or its others. Its position among the piles gives its bit in a group.
 data Pile { purse: Size, is_saved: Bool }
 
-// The stack at this position in this purse, and the group that has just its pile.
-data Turn { purse: Size, stack: Size, pile: Int }
+// The lot at this position in this purse, and the bit of the pile that it's in.
+data Turn { purse: Size, lot: Size, pile_bit: Int }
 
 type Search {
   purses: read Purses,
@@ -85,23 +85,23 @@ type Search {
 const supply_cost = 8
 
 fn Search.new(purses: Purses, effort: Effort) -> Search fails OutOfEffort {
-  var stacks = List<(Size, Size)>()
+  var lots = List<(Size, Size)>()
   for at, purse in purses.all {
-    for index in 0..purse.stacks.size { stacks.push((at, index)) }
+    for index in 0..purse.lots.size { lots.push((at, index)) }
   }
 
-  // The stacks with the fewest pieces go first, and coins are left to make up the rest. The turns
+  // The lots with the fewest pieces go first, and coins are left to make up the rest. The turns
   // are listed from the last, so that the pile that's used up next always has the highest bit.
-  stacks.sort_by(((at, index)) => purses.all[at].stacks[index].count)
+  lots.sort_by(((at, index)) => purses.all[at].lots[index].count)
   var search = Search { purses, effort }
-  for (at, index) in reverse stacks { search.add_earlier_turn(at, index) }
+  for (at, index) in reverse lots { search.add_earlier_turn(at, index) }
   search.turns.reverse()
   search.supplies.reverse()
 
   for group in 0..search.supplies[0].size {
     var amounts = List.filled(purses.all.size, 0)
-    for bit, pile in search.piles {
-      if ((group >> bit) & 1) == 1 { amounts[pile.purse] = unlimited }
+    for at, pile in search.piles {
+      if ((group >> at) & 1) == 1 { amounts[pile.purse] = unlimited }
     }
 
     search.prices.push(search.effort.covered(purses, amounts))
@@ -110,18 +110,18 @@ fn Search.new(purses: Purses, effort: Effort) -> Search fails OutOfEffort {
   search
 }
 
-fn Search.add_earlier_turn(edit self, purse: Size, stack: Size) fails OutOfEffort {
-  held = @purses.all[purse].stacks[stack]
-  own = Pile { purse, is_saved: held.is_saved }
-  @piles.push_unique(own)
+fn Search.add_earlier_turn(edit self, purse: Size, index: Size) fails OutOfEffort {
+  lot = @purses.all[purse].lots[index]
+  pile = Pile { purse, is_saved: lot.is_saved }
+  @piles.push_unique(pile)
   @effort.spend(supply_cost << @piles.size)
-  pile = @group_where(it => it == own)
-  @supplies.push(with_pieces(@supplies[@turns.size], pile, held.value, held.count))
-  @turns.push(Turn { purse, stack, pile })
+  pile_bit = @group_where(it => it == pile)
+  @supplies.push(with_pieces(@supplies[@turns.size], pile_bit, lot.value, lot.count))
+  @turns.push(Turn { purse, lot: index, pile_bit })
 }
 
 fn Search.group_where(self, is_in: fn(Pile) -> Bool) -> Int {
-  List.filled_by(@piles.size, bit => if is_in(@piles[bit]) { 1 << bit } else { 0 }).sum()
+  List.filled_by(@piles.size, at => if is_in(@piles[at]) { 1 << at } else { 0 }).sum()
 }
 
 // Adds just the bounds that keep this cost within `most`.
@@ -167,7 +167,7 @@ fn Search.lower(edit self, cost: Cost, bounds: Bounds, edit best: List<Handful>)
   high
 }
 
-// Handfuls from the stacks of this turn and the later ones that keep within the bounds. Each level
+// Handfuls from the lots of this turn and the later ones that keep within the bounds. Each level
 // spends as much effort as it's deep, so the depth is at most the square root of twice the effort.
 fn Search.find(edit self, at: Size, take given: Bounds) -> List<Handful>? fails OutOfEffort {
   @effort.spend(at)
@@ -175,14 +175,15 @@ fn Search.find(edit self, at: Size, take given: Bounds) -> List<Handful>? fails 
   if not bounds.narrow(@supplies[at], edit @effort) or @dead_ends.has((at, bounds)) { return none }
   turn = @turns.get(at) else return @purses.all.map(purse => purse.nothing())
 
-  held = @purses.all[turn.purse].stacks[turn.stack]
+  lot = @purses.all[turn.purse].lots[turn.lot]
   group_count = @supplies[at + 1].size
-  rest = @supplies[at + 1][turn.pile % group_count].total
-  fewest = max(bounds.low(turn.pile) - rest, 0).ceil_div(held.value)
-  for count in reverse fewest..=min(held.count, bounds.high(turn.pile) / held.value) {
-    amount = count * held.value
-    var handfuls = @find(at + 1, bounds.after_taking(turn.pile, amount, group_count)) else continue
-    handfuls[turn.purse].counts[turn.stack] = count
+  rest = @supplies[at + 1][turn.pile_bit % group_count].total
+  fewest = max(bounds.low(turn.pile_bit) - rest, 0).ceil_div(lot.value)
+  for count in reverse fewest..=min(lot.count, bounds.high(turn.pile_bit) / lot.value) {
+    amount = count * lot.value
+    var handfuls =
+      @find(at + 1, bounds.after_taking(turn.pile_bit, amount, group_count)) else continue
+    handfuls[turn.purse].counts[turn.lot] = count
     handfuls[turn.purse].total += amount
     return handfuls
   }

@@ -9,12 +9,12 @@ import ./tender { default_effort }
 fn every_mix(purses: Purses) -> List<List<Handful>> {
   var mixes: List<List<Handful>> = [purses.all.map(purse => purse.nothing())]
   for at, purse in purses.all {
-    for index, held in purse.stacks {
+    for index, lot in purse.lots {
       mixes = mixes.flat_map(mix => {
-        List.filled_by(held.count + 1, count => {
+        List.filled_by(lot.count + 1, count => {
           var larger = copy mix
           larger[at].counts[index] = count
-          larger[at].total += count * held.value
+          larger[at].total += count * lot.value
           larger
         })
       })

@@ -4,7 +4,7 @@ import ./purses { Purses }
 pub data Effort { left: Int }
 pub data OutOfEffort {}
 
-// What it costs to make a handful or set up a flow, where a stack or an edge costs 1.
+// What it costs to make a handful or set up a flow, where a lot or an edge costs 1.
 pub const overhead = 30
 
 pub fn Effort.spend(edit self, cost: Int) fails OutOfEffort {

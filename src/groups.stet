@@ -9,16 +9,22 @@ import ./effort { Effort, OutOfEffort, overhead }
 // of 0.
 pub data Supply { total: Int = 0, step: Int = 0, coins: Int = 0, large_step: Int = 0 }
 
+// A coin is any piece under a dollar. Vouchers and tokens mostly come in whole dollars, so this
+// leaves them a large step. The bounds would be just as sound with any other value.
 const largest_coin = 99
 
-// The supplies of every group, once some pieces are added to one pile. That can be the next new
-// one.
-pub fn with_pieces(supplies: [Supply], pile: Int, value: Int, count: Int) -> List<Supply> {
-  require pile <= supplies.size
+// A way to cut a group in two takes a few sums, which is less work than an edge of a flow. So this
+// many of them cost 1 effort.
+const cuts_per_effort = 2
 
-  List.filled_by(max(supplies.size, 2 * pile), group => {
+// The supplies of every group, once some pieces are added to the pile with this bit. That can be
+// the next new pile.
+pub fn with_pieces(supplies: [Supply], pile_bit: Int, value: Int, count: Int) -> List<Supply> {
+  require pile_bit <= supplies.size
+
+  List.filled_by(max(supplies.size, 2 * pile_bit), group => {
     var supply = supplies[group % supplies.size]
-    if (group & pile) == 0 { return supply }
+    if (group & pile_bit) == 0 { return supply }
     supply.total += value * count
     supply.step = supply.step.gcd(value)
     if value <= largest_coin {
@@ -62,10 +68,10 @@ pub fn Bounds.at_most(edit self, group: Int, high: Int) {
 
 // The bounds on the rest, once this much is taken from one pile. If that leaves only half as many
 // groups, then the last pile is used up, and a group is the same with it as without it.
-pub fn Bounds.after_taking(self, pile: Int, amount: Int, group_count: Size) -> Bounds {
+pub fn Bounds.after_taking(self, pile_bit: Int, amount: Int, group_count: Size) -> Bounds {
   var rest = Bounds { ranges: List.filled(group_count, Range { low: 0, high: Int.max_value() }) }
   for group, range in @ranges {
-    taken = if (group & pile) == 0 { 0 } else { amount }
+    taken = if (group & pile_bit) == 0 { 0 } else { amount }
     rest.at_least(group % group_count, range.low - taken)
     rest.at_most(group % group_count, range.high - taken)
   }
@@ -79,9 +85,9 @@ pub fn Bounds.narrow(edit self, supplies: [Supply], edit effort: Effort) -> Bool
   effort.spend(overhead + 2 * supplies.size)
   if not @round(supplies) { return false }
   for group in 1..supplies.size {
-    effort.spend((1 << group.count_ones()) / 4)
-
-    // This goes once through each way to cut the group in two.
+    // There are about this many ways to cut the group in two, and this goes once through each.
+    cuts = (1 << group.count_ones()) / 2
+    effort.spend(cuts / cuts_per_effort)
     var part = (group - 1) & group
     while part > group - part {
       @add_up(part, group - part)

@@ -15,15 +15,15 @@ pub fn itemize(sale: Sale, purses: Purses, handfuls: [Handful]) -> Itemized {
   var tenders = List.filled(sale.wallet.size, Tender {})
   var funds = List.filled(handfuls.size, Deque<Balance>())
   for payer, purse in purses.all {
-    for at, stack in purse.stacks {
+    for at, lot in purse.lots {
       // Of two stacks of the same piece, the first is used up first.
       var wanted = handfuls[payer].counts[at]
-      for position in stack.positions {
+      for position in lot.positions {
         if wanted == 0 { break }
         count = min(wanted, sale.wallet[position].count)
         wanted -= count
         tenders[position].count = count
-        funds[payer].push_back(Balance { position, left: count * stack.value })
+        funds[payer].push_back(Balance { position, left: count * lot.value })
       }
     }
   }
@@ -68,7 +68,7 @@ pub fn needs_of(purses: Purses, handfuls: [Handful], tenders: [Tender]) -> List<
   var common = Need { goods: purses.coverage.scarce_goods(amounts), stacks: [] }
   var needs = List<Need>()
   for payer, purse in purses.all {
-    stacks = purse.stacks.flat_map(stack => stack.positions.filter(at => tenders[at].count > 0))
+    stacks = purse.lots.flat_map(lot => lot.positions.filter(at => tenders[at].count > 0))
     if purse.rules.buys.any(goods => common.goods.has(goods)) {
       common.stacks.extend(stacks)
     } else if not stacks.is_empty() {

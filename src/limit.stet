@@ -85,12 +85,12 @@ fn first_fit(purses: Purses, limit: Cents) -> List<Handful> {
 // Takes pieces until they come to `payable`, and passes over any that would forfeit too much.
 fn largest_first(purse: Purse, payable: Int, allowance: Int) -> Handful {
   var handful = purse.nothing()
-  for at, stack in purse.stacks {
+  for at, lot in purse.lots {
     left = payable - handful.total
     if left <= 0 { break }
-    count = min(stack.count, min(left.ceil_div(stack.value), (left + allowance) / stack.value))
+    count = min(lot.count, min(left.ceil_div(lot.value), (left + allowance) / lot.value))
     handful.counts[at] = count
-    handful.total += count * stack.value
+    handful.total += count * lot.value
   }
 
   handful

@@ -10,7 +10,7 @@ pub fn check_needs(market: Market, sale: Sale, split: Split) -> Bool {
 
   if split.tenders.size != sale.wallet.size { return false }
   costs = costs_by_goods(sale.basket)
-  funds = funds_by_kind(market, sale.wallet, split.tenders)
+  funds = handed_funds_by_kind(market, sale.wallet, split.tenders)
   cash_due = split.cash_due()
 
   var is_needed = List.filled(sale.wallet.size, false)
@@ -96,7 +96,7 @@ fn costs_by_goods(basket: [Item]) -> Map<Text, Int> {
   costs
 }
 
-fn funds_by_kind(market: Market, wallet: [Stack], tenders: [Tender]) -> Map<Text, Int> {
+fn handed_funds_by_kind(market: Market, wallet: [Stack], tenders: [Tender]) -> Map<Text, Int> {
   require tenders.size == wallet.size
   claim every scarce: Set<Text> {
     value_in(market, result, scarce) == handed_funds(market, scarce, wallet, tenders)

@@ -26,19 +26,19 @@ fn handfuls_from(purse: Purse, enough: Int, edit effort: Effort) -> List<Handful
   var by_total = Map<Int, Handful>()
   by_total[0] = purse.nothing()
 
-  // The saved stacks go last, or each total would be made again for every piece that it can keep.
-  for at in List.filled_by(purse.stacks.size, at => at).sorted_by(at => purse.stacks[at].is_saved) {
-    stack = purse.stacks[at]
-    effort.spend(by_total.size * (overhead + purse.stacks.size))
+  // The saved lots go last, or each total would be made again for every piece that it can keep.
+  for at in List.filled_by(purse.lots.size, at => at).sorted_by(at => purse.lots[at].is_saved) {
+    lot = purse.lots[at]
+    effort.spend(by_total.size * (overhead + purse.lots.size))
 
     // The largest bases go first. So a total that's already known was reached with more of this
-    // stack to spare, and has been built on. Going on from it would only repeat that work.
+    // lot to spare, and has been built on. Going on from it would only repeat that work.
     for base in by_total.values().sorted_by(handful => -handful.total) {
       var handful = copy base
-      while handful.counts[at] < stack.count and handful.total < enough {
-        effort.spend(overhead + purse.stacks.size)
+      while handful.counts[at] < lot.count and handful.total < enough {
+        effort.spend(overhead + purse.lots.size)
         handful.counts[at] += 1
-        handful.total += stack.value
+        handful.total += lot.value
         if by_total.get(handful.total) is some(known)
             and rank(purse, known) <= rank(purse, handful) {
           break

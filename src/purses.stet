@@ -7,21 +7,21 @@ import ./money { Cents, Denomination }
 pub data Rules { buys: List<Text>, gives_change: Bool }
 
 // Kinds with the same rules share a purse, so that the search doesn't try every mix of them.
-// `stacks` has the largest pieces first, and `step` is the greatest common divisor of their values.
-// `saved_step` is that of the saved stacks alone, or 0 if there are none.
-pub data Purse { rules: Rules, stacks: List<Held>, step: Int, saved_step: Int = 0 }
+// `lots` has the largest pieces first, and `step` is the greatest common divisor of their values.
+// `saved_step` is that of the saved lots alone, or 0 if there are none.
+pub data Purse { rules: Rules, lots: List<Lot>, step: Int, saved_step: Int = 0 }
 
-fn Purse.new(rules: Rules, stacks: [Held]) -> Purse {
+fn Purse.new(rules: Rules, lots: [Lot]) -> Purse {
   var step = 0
-  for stack in stacks { step = step.gcd(stack.value) }
-  Purse { rules, stacks: stacks.sorted_by(stack => -stack.value), step }
+  for lot in lots { step = step.gcd(lot.value) }
+  Purse { rules, lots: lots.sorted_by(lot => -lot.value), step }
 }
 
-// The wallet's stacks of one kind and value, taken as one stack, so that no search can depend on
-// how the pieces were typed. `positions` has where they are in the wallet.
-pub data Held { positions: List<Size>, value: Denomination, count: Size, is_saved: Bool = false }
+// The wallet's stacks of one kind and value, taken together, so that no search can depend on how
+// the pieces were typed. `positions` has where those stacks are in the wallet.
+pub data Lot { positions: List<Size>, value: Denomination, count: Size, is_saved: Bool = false }
 
-// How many pieces are taken from each of a purse's stacks, and what they come to.
+// How many pieces are taken from each of a purse's lots, and what they come to.
 pub data Handful { counts: List<Int>, total: Int }
 
 // The purses are in the order in which the shopper would rather spend them, and are the payers of
@@ -34,28 +34,28 @@ pub fn Purses.new(market: Market, sale: Sale) -> Purses {
   for item in sale.basket { costs.get_or_insert(item.goods, 0) += item.price }
   basket_total = costs.values().sum()
 
-  var stacks = Map<Text, Map<Denomination, Held>>()
+  var by_kind = Map<Text, Map<Denomination, Lot>>()
   for position, stack in sale.wallet {
     if stack.count == 0 { continue }
-    edit held = stacks
+    edit lot = by_kind
       .get_or_insert(stack.kind, Map())
-      .get_or_insert(stack.value, Held { positions: [], value: stack.value, count: 0 })
-    held.positions.push(position)
+      .get_or_insert(stack.value, Lot { positions: [], value: stack.value, count: 0 })
+    lot.positions.push(position)
 
     // Pieces beyond the price of the whole basket can't matter, and their sum might overflow.
-    held.count = min(held.count + stack.count, basket_total / stack.value + 1)
+    lot.count = min(lot.count + stack.count, basket_total / stack.value + 1)
   }
 
   // A pool's place in a tie is that of its first kind, even if the shopper holds none of that kind.
-  var pools = Map<Rules, List<Held>>()
+  var pools = Map<Rules, List<Lot>>()
   for name, kind in market.kinds {
     rules = Rules { buys: kind.buys.keys().sorted(), gives_change: kind.gives_change }
     edit pool = pools.get_or_insert(rules, [])
-    if stacks.get(name) is some(held) { pool.extend(held.values()) }
+    if by_kind.get(name) is some(by_value) { pool.extend(by_value.values()) }
   }
 
-  pools.retain((_, held) => not held.is_empty())
-  var all = pools.map((rules, held) => Purse(rules, held))
+  pools.retain((_, lots) => not lots.is_empty())
+  var all = pools.map((rules, lots) => Purse(rules, lots))
   all.sort_by(purse => (purse.rules.gives_change, purse.rules.buys.size))
   coverage = Coverage(all.map(purse => purse.rules.buys), costs)
   Purses { all, coverage }
@@ -64,12 +64,12 @@ pub fn Purses.new(market: Market, sale: Sale) -> Purses {
 // Until this is called, nothing that's done with the purses can depend on what's saved.
 pub fn Purses.mark_saved(edit self, sale: Sale) {
   for edit purse in @all {
-    for edit stack in purse.stacks {
-      stack.is_saved = sale.saved_kinds.has(sale.wallet[stack.positions[0]].kind)
+    for edit lot in purse.lots {
+      lot.is_saved = sale.saved_kinds.has(sale.wallet[lot.positions[0]].kind)
     }
 
-    for stack in purse.stacks {
-      if stack.is_saved { purse.saved_step = purse.saved_step.gcd(stack.value) }
+    for lot in purse.lots {
+      if lot.is_saved { purse.saved_step = purse.saved_step.gcd(lot.value) }
     }
   }
 }
@@ -77,19 +77,19 @@ pub fn Purses.mark_saved(edit self, sale: Sale) {
 // The face value of a handful's pieces that the shopper would rather save.
 pub fn Purse.saved_in(self, handful: Handful) -> Int {
   var saved = 0
-  for at, stack in @stacks {
-    if stack.is_saved { saved += handful.counts[at] * stack.value }
+  for at, lot in @lots {
+    if lot.is_saved { saved += handful.counts[at] * lot.value }
   }
 
   saved
 }
 
-pub fn Purse.nothing(self) -> Handful { Handful { counts: List.filled(@stacks.size, 0), total: 0 } }
+pub fn Purse.nothing(self) -> Handful { Handful { counts: List.filled(@lots.size, 0), total: 0 } }
 
 pub fn Purse.everything(self) -> Handful {
   Handful {
-    counts: @stacks.map(stack => Int(stack.count)),
-    total: @stacks.sum(stack => stack.value * stack.count),
+    counts: @lots.map(lot => Int(lot.count)),
+    total: @lots.sum(lot => lot.value * lot.count),
   }
 }
 
@@ -107,10 +107,10 @@ pub fn Purses.put_back_spares(self, edit handfuls: List<Handful>) {
     needed = covered - @coverage.covered(amounts)
 
     edit handful = handfuls[at]
-    for index, stack in purse.stacks {
-      spare = min(handful.counts[index], (handful.total - needed) / stack.value)
+    for index, lot in purse.lots {
+      spare = min(handful.counts[index], (handful.total - needed) / lot.value)
       handful.counts[index] -= spare
-      handful.total -= spare * stack.value
+      handful.total -= spare * lot.value
     }
 
     amounts[at] = handful.total

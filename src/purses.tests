@@ -19,8 +19,7 @@ test "no-change kinds come first, the most restricted first, each with its large
     stack(1, "match", 200),
   ]
   purses = Purses(farmers_market(), sale([item("produce", 900)], copy wallet))
-  expect purses.all.map(purse => purse.stacks.flat_map(held => held.positions))
-    == [[4, 2], [1], [0]]
+  expect purses.all.map(purse => purse.lots.flat_map(lot => lot.positions)) == [[4, 2], [1], [0]]
 }
 
 test "spare pieces go back, the flexible ones first" {
@@ -58,7 +57,7 @@ test "kinds share a purse only if they buy the same goods and treat change alike
   market.kinds["gift"] = with_change([500], ["produce", "honey"])
   wallet = [stack(1, "senior", 500), stack(1, "gift", 500), stack(1, "kids", 1000)]
   purses = Purses(market, sale([item("produce", 900)], copy wallet))
-  expect purses.all.map(purse => purse.stacks.flat_map(held => held.positions)) == [[2, 0], [1]]
+  expect purses.all.map(purse => purse.lots.flat_map(lot => lot.positions)) == [[2, 0], [1]]
 }
 
 // The same pieces, in any order, on lines that each have any number of them.

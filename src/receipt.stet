@@ -7,7 +7,7 @@ import ./market { Sale }
 import ./money { dollars }
 import ./splits { Split }
 
-const cut_short_note =
+const unsure_waste_note =
   "The cash due is the lowest possible, but other pieces might forfeit less or need less change.\n"
 
 const unsure_cash_note =
@@ -25,7 +25,7 @@ pub fn receipt(sale: Sale, split: Split) -> Text {
   if not split.is_lowest_cash {
     text.add("\n{unsure_cash_note}")
   } else if not split.is_least_waste {
-    text.add("\n{cut_short_note}")
+    text.add("\n{unsure_waste_note}")
   }
 
   if not split.is_least_saved { text.add("\n{unsure_saving_note}") }

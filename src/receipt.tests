@@ -32,7 +32,7 @@ test "a receipt says when the search was cut short" {
     Room for more produce        $1.00
       or honey                   $1.00
 
-    {cut_short_note}
+    {unsure_waste_note}
     """)
 }
 
@@ -52,7 +52,7 @@ test "the warning about saving comes last, and not at all if no saved piece is h
   var shopper = sale([item("honey", 800)], [stack(1, "senior", 500), stack(3, "senior", 300)])
   shopper.saved_kinds = Set.of(["match"])
   unsaved = receipt(shopper, tender.split(farmers_market(), shopper, effort: 0))
-  expect unsaved.ends_with(cut_short_note)
+  expect unsaved.ends_with(unsure_waste_note)
 
   shopper.saved_kinds.add("senior")
   expect receipt(shopper, tender.split(farmers_market(), shopper, effort: 0))
@@ -177,8 +177,8 @@ fn expect_true_receipt(seed: u64) {
   expect whole.ends_with(unsure_saving_note) == not split.is_least_saved
   text = whole.trim_suffix("\n{unsure_saving_note}")
   expect text.ends_with(unsure_cash_note) == not split.is_lowest_cash
-  expect text.ends_with(cut_short_note) == (split.is_lowest_cash and not split.is_least_waste)
-  note = if split.is_lowest_cash { cut_short_note } else { unsure_cash_note }
+  expect text.ends_with(unsure_waste_note) == (split.is_lowest_cash and not split.is_least_waste)
+  note = if split.is_lowest_cash { unsure_waste_note } else { unsure_cash_note }
   paragraphs = read_paragraphs(text.trim_suffix("\n{note}"))
   expect_to_add_up(shopper, paragraphs)
   expect paragraphs == expected_paragraphs(shopper, split)

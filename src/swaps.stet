@@ -12,8 +12,8 @@ pub fn check_rooms(market: Market, sale: Sale, split: Split) -> Bool {
   claim if result { has_rooms(market, sale, split) }
 
   if split.rooms.is_empty() { return true }
-  funds = funds_by_kind(market, sale, split)
-  paid = paid_by_goods(market, sale, split)
+  funds = no_change_funds_by_kind(market, sale, split)
+  paid = no_change_paid_by_goods(market, sale, split)
   for swap in split.swaps {
     if not check_swap(market, funds, paid, swap) { return false }
   }
@@ -83,7 +83,7 @@ fn gives_no_change(market: Market, kind: Str) -> Bool {
   market.kinds.get(kind) is some(rules) and not rules.gives_change
 }
 
-fn funds_by_kind(market: Market, sale: Sale, split: Split) -> Map<Text, Int> {
+fn no_change_funds_by_kind(market: Market, sale: Sale, split: Split) -> Map<Text, Int> {
   require split.tenders.size == sale.wallet.size
   claim every kind: Text {
     (result.get(kind) else 0) == no_change_funds(market, sale.wallet, split.tenders, kind)
@@ -104,7 +104,7 @@ fn funds_by_kind(market: Market, sale: Sale, split: Split) -> Map<Text, Int> {
   funds
 }
 
-fn paid_by_goods(market: Market, sale: Sale, split: Split) -> Map<Text, Int> {
+fn no_change_paid_by_goods(market: Market, sale: Sale, split: Split) -> Map<Text, Int> {
   claim every goods: Text {
     (result.get(goods) else 0) == no_change_paid(market, sale, split.payments, goods)
   }
