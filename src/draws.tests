@@ -69,6 +69,18 @@ pub fn ordinary_market(edit rng: random.Rng, values: [Denomination], kinds: Size
   market
 }
 
+// Each kind buys few goods, so the one that gives change often can't make up the others' odd cents.
+pub fn market_with_coins(edit rng: random.Rng, kinds: Size, coins: [Denomination]) -> Market {
+  var market = ordinary_market(edit rng, [100, 200], kinds)
+  for name, edit kind in market.kinds {
+    kind.buys.retain(_ => rng.below(2) == 0)
+    kind.denominations.add(coins[rng.below(coins.size)])
+    kind.gives_change = name == "0"
+  }
+
+  market
+}
+
 // A dozen items, and about $20 of each kind.
 pub fn ordinary_sale(edit rng: random.Rng, market: Market) -> Sale {
   var sale = Sale { basket: [], wallet: [] }
@@ -93,6 +105,34 @@ pub fn sale_with_twin_kinds(edit rng: random.Rng) -> (Market, Sale) {
   var market = ordinary_market(edit rng, [50, 100, 200, 300, 400, 500])
   market.kinds["1"] = Kind { ..market.kinds.values()[0], denominations: Set.of([100, 300, 400]) }
   sale = Sale { ..ordinary_sale(edit rng, market), saved_kinds: draw_saved(edit rng, market) }
+  (market, sale)
+}
+
+// An ordinary sale in $2 pieces that saves some kinds, with up to a dozen coins of each kind.
+pub fn sale_with_few_coins(edit rng: random.Rng) -> (Market, Sale) {
+  var market = ordinary_market(edit rng, [200])
+  var sale = ordinary_sale(edit rng, market)
+  sale.saved_kinds = draw_saved(edit rng, market)
+  for name, edit kind in market.kinds {
+    coin = [1, 1, 5, 10][rng.below(4)]
+    kind.denominations.add(coin)
+    sale.wallet.push(stack(1 + rng.below(12), name, coin))
+  }
+
+  (market, sale)
+}
+
+// An ordinary sale that saves some kinds, with a card whose balance is held as cents.
+pub fn sale_with_card(edit rng: random.Rng) -> (Market, Sale) {
+  var market = ordinary_market(edit rng, [100, 200, 500])
+  var sale = ordinary_sale(edit rng, market)
+  sale.saved_kinds = draw_saved(edit rng, market)
+
+  // The card has the rules of another kind. It may have millions, and so may the basket.
+  scale = Int(10).pow(rng.below(6))
+  market.kinds["card"] = Kind { ..market.kinds.values()[0], denominations: Set.of([1]) }
+  sale.wallet.push(stack(rng.below(20_000 * scale), "card", 1))
+  for edit bought in sale.basket { bought.price *= scale }
   (market, sale)
 }
 

@@ -1,8 +1,10 @@
 import random
-import ./draws { draw_saved, ordinary_market, ordinary_sale }
+import ./draws { draw_saved, market_with_coins, ordinary_market, ordinary_sale }
 import ./market { Item, Market, Sale, Stack }
 import ./money { Denomination, max_cents }
-import ./samples { farmers_market, item, little_effort, no_change, saved_in, stack, with_change }
+import ./samples {
+  counts, farmers_market, item, little_effort, no_change, saved_in, stack, with_change,
+}
 import ./splits { Split }
 import ./tender { default_effort }
 
@@ -14,8 +16,6 @@ fn limited(
 ) -> Split {
   tender.split(farmers_market(), Sale { basket, wallet, forfeit_limit: limit }, effort)
 }
-
-fn counts(split: Split) -> List<Int> { split.tenders.map(each => Int(each.count)) }
 
 test "the nickel is paid in cash, unless the limit allows all of the forfeit" {
   kept = limited(each(0, 100, 494), [item("produce", 505)], [stack(2, "senior", 500)])
@@ -97,18 +97,6 @@ test "the lowest cash is known for thousands of ordinary sales, at markets of al
     sale.forfeit_limit = rng.below(2) * rng.below(100)
     expect tender.split(market, sale).is_lowest_cash
   }
-}
-
-// Each kind buys few goods, so the one that gives change often can't make up the others' odd cents.
-fn market_with_coins(edit rng: random.Rng, kinds: Size, coins: [Denomination]) -> Market {
-  var market = ordinary_market(edit rng, [100, 200], kinds)
-  for name, edit kind in market.kinds {
-    kind.buys.retain(_ => rng.below(2) == 0)
-    kind.denominations.add(coins[rng.below(coins.size)])
-    kind.gives_change = name == "0"
-  }
-
-  market
 }
 
 test "a limit is settled with few coins or many, and holding more never costs cash" {

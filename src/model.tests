@@ -3,6 +3,7 @@ import random
 import ./draws { draw_limit, draw_market, draw_sale, draw_saved, goods_names, max_unit }
 import ./market { Item, Kind, Market, Sale }
 import ./receipt { receipt }
+import ./samples { counts }
 import ./splits { Split }
 import ./tender
 
@@ -331,7 +332,7 @@ fn answer_in(unit: Int, seed: Int, limit: Int?) -> List<Int> {
   split = tender.split(market, sale)
   totals = [split.cash_due(), split.forfeited(), split.change(), split.cost_of_limit]
   expect split.is_lowest_cash and split.is_least_waste and totals.all(total => total % unit == 0)
-  split.tenders.map(each => Int(each.count)) + totals.map(total => total / unit)
+  counts(split) + totals.map(total => total / unit)
 }
 
 // The model can only afford a few cents, and the flows are near their 32 bits at `max_unit`.

@@ -42,6 +42,9 @@ pub fn stack(count: Size, kind: Str, value: Denomination) -> Stack { Stack { kin
 
 pub fn sale(basket: List<Item>, wallet: List<Stack>) -> Sale { Sale { basket, wallet } }
 
+// How many pieces of each stack are handed over.
+pub fn counts(split: Split) -> List<Int> { split.tenders.map(each => Int(each.count)) }
+
 // The face value that's handed over of the saved kinds.
 pub fn saved_in(sale: Sale, split: Split) -> Int {
   var saved = 0

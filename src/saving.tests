@@ -1,35 +1,39 @@
 import random
-import ./draws { busy_sale, draw_saved, ordinary_market, ordinary_sale, sale_with_twin_kinds }
-import ./market { Item, Kind, Sale, Stack }
+import ./draws {
+  busy_sale, draw_saved, ordinary_market, ordinary_sale, sale_with_card, sale_with_few_coins,
+  sale_with_twin_kinds,
+}
+import ./market { Item, Sale, Stack }
 import ./money { Denomination }
 import ./samples {
-  busy_market, farmers_market, item, little_effort, no_change, saved_in, stack, with_change,
+  busy_market, counts, farmers_market, item, little_effort, no_change, saved_in, stack, with_change,
 }
+import ./splits { Split }
 import ./tender
 import ./waste { least_waste }
 
-// The same as `counts`, with one kind saved. Kids is like match, and gift is like health.
-fn counts_saving(kind: Text, basket: List<Item>, wallet: List<Stack>) -> List<Int> {
+// Kids is like match, and gift is like health.
+fn split_saving(kind: Text, basket: List<Item>, wallet: List<Stack>) -> Split {
   var market = farmers_market()
   market.kinds["kids"] = no_change([100, 200], ["produce"])
   market.kinds["gift"] = with_change([500, 1000], ["produce", "dairy"])
   shopper = Sale { basket, wallet, saved_kinds: Set.of([kind]) }
-  tender.split(market, shopper).tenders.map(each => Int(each.count))
+  tender.split(market, shopper)
 }
 
 test "a saved kind is handed over if the other pieces would forfeit more" {
   wallet: List<Stack> = [stack(2, "match", 200), stack(1, "senior", 500)]
-  expect counts_saving("match", [item("produce", 400)], wallet) == [2, 0]
+  expect counts(split_saving("match", [item("produce", 400)], wallet)) == [2, 0]
 }
 
 test "a kind is saved before another with the same rules, even if that takes more pieces" {
   wallet: List<Stack> = [stack(3, "match", 200), stack(4, "kids", 100)]
-  expect counts_saving("match", [item("produce", 600)], wallet) == [1, 4]
+  expect counts(split_saving("match", [item("produce", 600)], wallet)) == [1, 4]
 }
 
 test "or more change" {
   wallet: List<Stack> = [stack(1, "health", 500), stack(1, "gift", 1000)]
-  expect counts_saving("health", [item("dairy", 400)], wallet) == [0, 1]
+  expect counts(split_saving("health", [item("dairy", 400)], wallet)) == [0, 1]
 }
 
 test "saving is settled for two thousand sales of up to a dozen items, with nine kinds" {
@@ -51,7 +55,7 @@ test "a card's balance, held as cents, is spent before saved dollars with the sa
     each(("wic", 20_000, [0, 12_050]), ("wic", 10_000, [21, 9950]), ("card", 20_000, [80, 4050]))
   wallet: List<Stack> = [stack(80, "wic", 100), stack(balance, "card", 1)]
   shopper = Sale { basket: [item("dairy", 12_050)], wallet, saved_kinds: Set.of([kind]) }
-  expect tender.split(market, shopper).tenders.map(each => Int(each.count)) == expected
+  expect counts(tender.split(market, shopper)) == expected
 }
 
 test "saving is settled for ordinary sales, whether in dollars, coins or a card's cents" {
@@ -70,15 +74,7 @@ test "so it is when every kind has a few coins, too few to make up most amounts"
   set_time_limit(120s)
   var rng = random.new(1)
   for _ in 0..300 {
-    var market = ordinary_market(edit rng, [200])
-    var shopper = ordinary_sale(edit rng, market)
-    shopper.saved_kinds = draw_saved(edit rng, market)
-    for name, edit kind in market.kinds {
-      coin = [1, 1, 5, 10][rng.below(4)]
-      kind.denominations.add(coin)
-      shopper.wallet.push(stack(1 + rng.below(12), name, coin))
-    }
-
+    (market, shopper) = sale_with_few_coins(edit rng)
     answer = tender.split(market, shopper, little_effort / 10)
     expect answer.is_least_waste and answer.is_least_saved
   }
@@ -88,16 +84,7 @@ test "no saved piece is handed over if the others do as well, whatever a card's 
   set_time_limit(120s)
   var rng = random.new(1)
   for _ in 0..200 {
-    var market = ordinary_market(edit rng, [100, 200, 500])
-    var shopper = ordinary_sale(edit rng, market)
-    shopper.saved_kinds = draw_saved(edit rng, market)
-
-    // The card has the rules of another kind. It may have millions, and so may the basket.
-    scale = Int(10).pow(rng.below(6))
-    market.kinds["card"] = Kind { ..market.kinds.values()[0], denominations: Set.of([1]) }
-    shopper.wallet.push(stack(rng.below(20_000 * scale), "card", 1))
-    for edit bought in shopper.basket { bought.price *= scale }
-
+    (market, shopper) = sale_with_card(edit rng)
     others = shopper.wallet.filter(held => not shopper.saved_kinds.has(held.kind))
     without = tender.split(market, Sale { ..shopper, wallet: others }, little_effort)
     answer = tender.split(market, shopper, little_effort)

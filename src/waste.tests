@@ -3,36 +3,40 @@ import ./draws { busy_sale, draw_market, draw_sale, draw_saved, sale_with_twin_k
 import ./market { Item, Stack }
 import ./money { Denomination }
 import ./purses { totals }
-import ./samples { busy_market, farmers_market, item, no_change, sale, stack }
+import ./samples { busy_market, counts, farmers_market, item, no_change, sale, stack }
+import ./splits { Split }
 import ./tender
 
-// How many pieces of each stack are handed over.
-fn counts(basket: List<Item>, wallet: List<Stack>) -> List<Int> {
+fn settled_split(basket: List<Item>, wallet: List<Stack>) -> Split {
   answer = tender.split(farmers_market(), sale(basket, wallet))
   expect answer.is_least_waste
-  answer.tenders.map(each => Int(each.count))
+  answer
 }
 
 test "the pieces that fit are found, though neither largest first nor smallest first would" {
   wallet: List<Stack> = [stack(1, "senior", 500), stack(1, "senior", 400), stack(2, "senior", 300)]
-  expect counts([item("honey", 800)], wallet) == [1, 0, 1]
-  expect counts([item("honey", 600)], wallet) == [0, 0, 2]
+  expect counts(settled_split([item("honey", 800)], wallet)) == [1, 0, 1]
+  expect counts(settled_split([item("honey", 600)], wallet)) == [0, 0, 2]
 }
 
 test "a flexible token is spent if that saves a forfeit" {
-  expect counts([item("produce", 700)], [stack(2, "senior", 500), stack(9, "snap", 100)]) == [1, 2]
+  expect counts(
+    settled_split([item("produce", 700)], [stack(2, "senior", 500), stack(9, "snap", 100)])
+  ) == [1, 2]
 }
 
 test "taking change is better than forfeiting a cent" {
-  expect counts([item("produce", 199)], [stack(1, "match", 200), stack(1, "health", 1000)])
-    == [0, 1]
+  expect counts(
+    settled_split([item("produce", 199)], [stack(1, "match", 200), stack(1, "health", 1000)])
+  ) == [0, 1]
 }
 
 test "ties go to the least change, then to the most restricted kind, then to the fewest pieces" {
   produce: List<Item> = [item("produce", 450)]
-  expect counts(produce, [stack(1, "health", 1000), stack(1, "health", 500)]) == [0, 1]
-  expect counts(produce, [stack(9, "snap", 100), stack(9, "match", 100)]) == [0, 5]
-  expect counts(produce, [stack(9, "match", 100), stack(9, "match", 200)]) == [1, 2]
+  expect counts(settled_split(produce, [stack(1, "health", 1000), stack(1, "health", 500)]))
+    == [0, 1]
+  expect counts(settled_split(produce, [stack(9, "snap", 100), stack(9, "match", 100)])) == [0, 5]
+  expect counts(settled_split(produce, [stack(9, "match", 100), stack(9, "match", 200)])) == [1, 2]
 }
 
 test "of two kinds that buy equally many goods, a tie goes to the one that's listed first" {
@@ -86,7 +90,7 @@ test "a card's balance, held as cents, doesn't keep the search from the vouchers
   ]
   answer = tender.split(market, sale([item("honey", 800), item("dairy", 12_050)], wallet))
   expect (answer.forfeited(), answer.is_least_waste) == (0, true)
-  expect answer.tenders.map(each => Int(each.count)) == [1, 1, 80, 4050]
+  expect counts(answer) == [1, 1, 80, 4050]
 }
 
 test "thousands of pieces for other goods don't change how the rest of a sale is paid" (seed: u64) {
