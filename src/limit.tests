@@ -1,9 +1,12 @@
 import random
+import server/scenarios
 import ./draws { draw_saved, market_with_coins, ordinary_market, ordinary_sale }
+import ./input
+import ./main { receipt_for }
 import ./market { Item, Market, Sale, Stack }
 import ./money { Denomination, max_cents }
 import ./samples {
-  counts, farmers_market, item, little_effort, no_change, saved_in, stack, with_change,
+  counts, farmers_market, five_kinds, item, little_effort, no_change, saved_in, stack, with_change,
 }
 import ./splits { Split }
 import ./tender { default_effort }
@@ -123,33 +126,6 @@ test "a limit is settled with few coins or many, and holding more never costs ca
   }
 }
 
-test "so it is for any dozen items, with the wallet that once got a needless warning" {
-  set_time_limit(120s)
-  var market = Market { goods: Set.of(["bread", "dairy", "eggs", "honey", "meat"]), kinds: Map() }
-  market.kinds["baker"] = no_change([25, 200], ["bread", "honey"])
-  market.kinds["health"] = with_change([200], ["eggs", "meat"])
-  market.kinds["kids"] = no_change([25, 100], ["bread", "dairy"])
-  market.kinds["farm"] = no_change([25, 200], ["eggs"])
-  market.kinds["snap"] = no_change([200, 500], ["bread", "dairy", "honey", "meat"])
-  wallet: List<Stack> = [
-    stack(7, "baker", 25),
-    stack(11, "baker", 200),
-    stack(7, "health", 200),
-    stack(3, "kids", 25),
-    stack(21, "kids", 100),
-    stack(5, "farm", 25),
-    stack(8, "farm", 200),
-    stack(7, "snap", 200),
-    stack(2, "snap", 500),
-  ]
-  var rng = random.new(1)
-  for _ in 0..200 {
-    basket = List.filled_by(12, _ => item(market.goods.keys()[rng.below(3)], 100 + rng.below(601)))
-    answer = tender.split(market, Sale { basket, wallet, forfeit_limit: 0 }, little_effort / 10)
-    expect answer.is_lowest_cash and answer.is_least_waste
-  }
-}
-
 // The most that five kinds can pay with these totals. Some of them pay for all that they may buy,
 // and the rest spend all that they have. `costs` has what each set of kinds may buy, by its bits.
 fn most_paid(costs: [Int], totals: [Int]) -> Int {
@@ -216,5 +192,284 @@ test "five kinds of whole dollars pay for odd cents as well as any mix of them c
     answer = tender.split(market, sale)
     expect (answer.cash_due(), answer.forfeited(), saved_in(sale, answer), answer.change())
       == best_of_every_mix(market, sale, limit)
+  }
+}
+
+test "a limit keeps a voucher back, and the receipt says what that costs" with scenarios {
+  sale = "item 5.05 produce Peaches\nhold 2 senior 5.00\nforfeit-limit 1.00\n"
+  expect receipt_for(five_kinds, sale) == """
+    Hand over 1 x $5.00 senior   $5.00
+      for Peaches                $5.00
+
+    Pay in cash                  $0.05
+      for Peaches                $0.05
+
+    Basket                       $5.05
+    Paid by vouchers and tokens  $5.00
+    Forfeited                    $0.00
+    Change to give back          $0.00
+    Cash due                     $0.05
+      because of the limit       $0.05
+
+    """
+}
+
+test "a limit can swap a voucher for tokens" with scenarios {
+  sale = """
+    item 6.30 produce Corn
+    hold 1 senior 5.00
+    hold 3 match 2.00
+    forfeit-limit 0.69
+    """
+  expect receipt_for(five_kinds, sale) == """
+    Hand over 3 x $2.00 match    $6.00
+      for Corn                   $6.00
+
+    Pay in cash                  $0.30
+      for Corn                   $0.30
+
+    Basket                       $6.30
+    Paid by vouchers and tokens  $6.00
+    Forfeited                    $0.00
+    Change to give back          $0.00
+    Cash due                     $0.30
+      because of the limit       $0.30
+
+    """
+}
+
+test "a limit of nothing still allows change" with scenarios {
+  sale = """
+    item 5.01 produce Apples
+    hold 1 senior 5.00
+    hold 1 health 5.00
+    forfeit-limit 0.00
+    """
+  expect receipt_for(five_kinds, sale) == """
+    Hand over 1 x $5.00 senior   $5.00
+      for Apples                 $5.00
+
+    Hand over 1 x $5.00 health   $5.00
+      for Apples                 $0.01
+      change                     $4.99
+
+    Basket                       $5.01
+    Paid by vouchers and tokens  $5.01
+    Forfeited                    $0.00
+    Change to give back          $4.99
+    Cash due                     $0.00
+
+    """
+}
+
+test "a forfeit of just the limit is allowed, and has its room" with scenarios {
+  sale = """
+    item 6.30 produce Corn
+    hold 1 senior 5.00
+    hold 3 match 2.00
+    forfeit-limit 0.70
+    """
+  expect receipt_for(five_kinds, sale) == """
+    Hand over 1 x $5.00 senior   $5.00
+      for Corn                   $4.30
+      forfeited                  $0.70
+
+    Hand over 1 x $2.00 match    $2.00
+      for Corn                   $2.00
+
+    Basket                       $6.30
+    Paid by vouchers and tokens  $6.30
+    Forfeited                    $0.70
+    Change to give back          $0.00
+    Cash due                     $0.00
+
+    Room for more produce        $0.70
+      or honey                   $0.70
+
+    """
+}
+
+test "the limit is on the whole sale, and there's no room for what cash pays for" with scenarios {
+  sale = """
+    forfeit-limit $1
+    item 3.40 produce Kale
+    item 2.30 bread Rolls
+    item 4.00 crafts Soap
+    hold 2 match 2.00
+    hold 1 bakery 3.00
+    """
+  expect receipt_for(five_kinds, sale) == """
+    Hand over 1 x $2.00 match    $2.00
+      for Kale                   $2.00
+
+    Hand over 1 x $3.00 bakery   $3.00
+      for Rolls                  $2.30
+      forfeited                  $0.70
+
+    Pay in cash                  $5.40
+      for Kale                   $1.40
+      for Soap                   $4.00
+
+    Basket                       $9.70
+    Paid by vouchers and tokens  $4.30
+    Forfeited                    $0.70
+    Change to give back          $0.00
+    Cash due                     $5.40
+      because of the limit       $1.40
+
+    Room for more bread          $0.70
+
+    """
+}
+
+test "a limit costs nothing if eight kinds in whole dollars can pay without a forfeit"
+    with scenarios {
+  set_time_limit(120s)
+  rules = """
+    goods produce dairy bread honey meat eggs plants
+    kind a no-change 4 buys produce bread honey
+    kind b no-change 1 10 buys produce dairy bread meat
+    kind c no-change 1 4 buys produce honey plants
+    kind d no-change 1 2 buys produce honey meat
+    kind e no-change 1 buys dairy bread meat eggs plants
+    kind f no-change 1 10 buys produce dairy honey eggs
+    kind g gives-change 4 buys produce honey
+    kind h no-change 1 5 buys produce dairy bread honey meat eggs plants
+    """
+  sale = """
+    item 14.25 dairy
+    item 12.25 plants
+    item 1 bread
+    item 9.75 meat
+    item 31.25 produce
+    item 10.25 eggs
+    hold 8 a 4
+    hold 11 b 1
+    hold 1 b 10
+    hold 5 c 1
+    hold 3 c 4
+    hold 9 d 1
+    hold 4 d 2
+    hold 12 e 1
+    hold 6 f 1
+    hold 1 f 10
+    hold 6 g 4
+    hold 12 h 1
+    hold 2 h 5
+    forfeit-limit 0
+    """
+  expect receipt_for(rules, sale) == """
+    Hand over 7 x $4.00 a        $28.00
+      for bread                   $0.75
+      for produce                $27.25
+
+    Hand over 4 x $1.00 b         $4.00
+      for dairy                   $4.00
+
+    Hand over 1 x $10.00 b       $10.00
+      for dairy                  $10.00
+
+    Hand over 3 x $4.00 c        $12.00
+      for plants                 $12.00
+
+    Hand over 2 x $1.00 d         $2.00
+      for meat                    $1.75
+      for produce                 $0.25
+
+    Hand over 4 x $2.00 d         $8.00
+      for meat                    $8.00
+
+    Hand over 1 x $1.00 e         $1.00
+      for plants                  $0.25
+      for bread                   $0.25
+      for eggs                    $0.50
+
+    Hand over 1 x $10.00 f       $10.00
+      for dairy                   $0.25
+      for eggs                    $9.75
+
+    Hand over 1 x $4.00 g         $4.00
+      for produce                 $3.75
+      change                      $0.25
+
+    Basket                       $78.75
+    Paid by vouchers and tokens  $78.75
+    Forfeited                     $0.00
+    Change to give back           $0.25
+    Cash due                      $0.00
+
+    """
+}
+
+const baker_rules = """
+  goods dairy bread honey meat eggs
+  kind baker no-change 0.25 2 buys bread honey
+  kind health gives-change 2 buys eggs meat
+  kind kids no-change 0.25 1 buys bread dairy
+  kind farm no-change 0.25 2 buys eggs
+  kind snap no-change 2 5 buys bread dairy honey meat
+  """
+
+// About $100 in five kinds, with a few quarters. It once got a needless warning.
+const baker_wallet = """
+  hold 7 baker 0.25
+  hold 11 baker 2
+  hold 7 health 2
+  hold 3 kids 0.25
+  hold 21 kids 1
+  hold 5 farm 0.25
+  hold 8 farm 2
+  hold 7 snap 2
+  hold 2 snap 5
+  forfeit-limit 0
+  """
+
+test "an ordinary sale with a limit and a few quarters gets no warning" with scenarios {
+  set_time_limit(120s)
+  basket = "item 18.60 bread\nitem 10.60 dairy\nitem 15.90 eggs\n"
+  expect receipt_for(baker_rules, basket + baker_wallet) == """
+    Hand over 2 x $0.25 baker     $0.50
+      for bread                   $0.50
+
+    Hand over 9 x $2.00 baker    $18.00
+      for bread                  $18.00
+
+    Hand over 1 x $2.00 health    $2.00
+      for eggs                    $1.90
+      change                      $0.10
+
+    Hand over 2 x $0.25 kids      $0.50
+      for dairy                   $0.50
+
+    Hand over 10 x $1.00 kids    $10.00
+      for bread                   $0.10
+      for dairy                   $9.90
+
+    Hand over 7 x $2.00 farm     $14.00
+      for eggs                   $14.00
+
+    Pay in cash                   $0.20
+      for dairy                   $0.20
+
+    Basket                       $45.10
+    Paid by vouchers and tokens  $44.90
+    Forfeited                     $0.00
+    Change to give back           $0.10
+    Cash due                      $0.20
+      because of the limit        $0.20
+
+    """
+}
+
+test "a limit is settled for any dozen items, with a wallet that has a few quarters" {
+  set_time_limit(120s)
+  market = input.read_market(baker_rules)
+  var sale = input.read_sale(market, baker_wallet)
+  goods = ["bread", "dairy", "eggs"]
+  var rng = random.new(1)
+  for _ in 0..200 {
+    sale.basket = List.filled_by(12, _ => item(goods[rng.below(3)], 100 + rng.below(601)))
+    answer = tender.split(market, sale, little_effort / 10)
+    expect answer.is_lowest_cash and answer.is_least_waste
   }
 }

@@ -1,5 +1,7 @@
+import server/scenarios
+import ./main { receipt_for }
 import ./market { Item, Stack }
-import ./samples { farmers_market, item, no_change, sale, stack }
+import ./samples { farmers_market, five_kinds, item, no_change, sale, stack }
 import ./tender
 
 fn rooms(basket: List<Item>, wallet: List<Stack>) -> List<(Text, Int)> {
@@ -29,4 +31,52 @@ test "room stops at the largest basket" {
   wallet: List<Stack> = [stack(1, "match", 200)]
   expect rooms([item("produce", 100), item("soap", max_cents - 130)], wallet) == [("produce", 30)]
   expect rooms([item("produce", 100), item("soap", max_cents - 100)], wallet) == []
+}
+
+test "a receipt that forfeits says what more would cost nothing" with scenarios {
+  sale = "item 5.05 produce Peaches\nhold 2 senior 5.00\n"
+  expect receipt_for(five_kinds, sale) == """
+    Hand over 2 x $5.00 senior   $10.00
+      for Peaches                 $5.05
+      forfeited                   $4.95
+
+    Basket                        $5.05
+    Paid by vouchers and tokens   $5.05
+    Forfeited                     $4.95
+    Change to give back           $0.00
+    Cash due                      $0.00
+
+    Room for more produce         $4.95
+      or honey                    $4.95
+
+    """
+}
+
+test "pieces swap what they pay for to make room" with scenarios {
+  sale = """
+    item 3.00 produce Beets
+    item 4.00 honey Honey
+    hold 1 senior 5.00
+    hold 1 wic 5.00
+    """
+  expect receipt_for(five_kinds, sale) == """
+    Hand over 1 x $5.00 senior   $5.00
+      for Beets                  $1.00
+      for Honey                  $4.00
+
+    Hand over 1 x $5.00 wic      $5.00
+      for Beets                  $2.00
+      forfeited                  $3.00
+
+    Basket                       $7.00
+    Paid by vouchers and tokens  $7.00
+    Forfeited                    $3.00
+    Change to give back          $0.00
+    Cash due                     $0.00
+
+    Room for more produce        $3.00
+      or dairy                   $3.00
+      or honey                   $1.00
+
+    """
 }

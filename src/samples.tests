@@ -7,6 +7,17 @@ import ./tender
 // The tests of sales with coins use a small part of the usual effort, which a search often uses up.
 pub const little_effort = tender.default_effort / 20
 
+pub const example_rules: [u8] = embed "../examples/rules.txt"
+
+pub const five_kinds = """
+  goods produce dairy bread honey crafts
+  kind match no-change 2 buys produce
+  kind senior no-change 5 buys produce honey
+  kind wic no-change 5 buys produce dairy
+  kind bakery no-change 3 buys bread
+  kind health gives-change 5 buys produce dairy
+  """
+
 pub fn no_change(denominations: [Denomination], buys: List<Text>) -> Kind {
   Kind { denominations: Set.of(denominations), buys: Set.of(buys), gives_change: false }
 }

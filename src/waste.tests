@@ -1,9 +1,13 @@
 import random
+import server/scenarios
 import ./draws { busy_sale, draw_market, draw_sale, draw_saved, sale_with_twin_kinds }
+import ./main { receipt_for }
 import ./market { Item, Stack }
 import ./money { Denomination }
 import ./purses { totals }
-import ./samples { busy_market, counts, farmers_market, item, no_change, sale, stack }
+import ./samples {
+  busy_market, counts, example_rules, farmers_market, item, no_change, sale, stack,
+}
 import ./splits { Split }
 import ./tender
 
@@ -163,4 +167,41 @@ test "bisection chooses the very pieces that the first search for least waste do
     expect bisected.handfuls == searched.handfuls
     expect bisected.settled.has(:handed) and searched.settled.has(:handed)
   }
+}
+
+test "a tie goes to the most restricted kind, and to its fewest pieces" with scenarios {
+  sale = "item 4.50 produce Kale\nhold 9 snap 1\nhold 9 match 1\nhold 9 match 2\n"
+  expect receipt_for(example_rules, sale) == """
+    Hand over 1 x $1.00 match    $1.00
+      for Kale                   $0.50
+      forfeited                  $0.50
+
+    Hand over 2 x $2.00 match    $4.00
+      for Kale                   $4.00
+
+    Basket                       $4.50
+    Paid by vouchers and tokens  $4.50
+    Forfeited                    $0.50
+    Change to give back          $0.00
+    Cash due                     $0.00
+
+    Room for more produce        $0.50
+
+    """
+}
+
+test "a kind with the rules of an earlier one takes that one's place in a tie" with scenarios {
+  more = "kind wic no-change 5 buys produce dairy\nkind fmnp no-change 5 buys produce honey\n"
+  sale = "item 5 produce Corn\nhold 1 wic 5\nhold 1 fmnp 5\n"
+  expect receipt_for(concat([example_rules, more]), sale) == """
+    Hand over 1 x $5.00 fmnp     $5.00
+      for Corn                   $5.00
+
+    Basket                       $5.00
+    Paid by vouchers and tokens  $5.00
+    Forfeited                    $0.00
+    Change to give back          $0.00
+    Cash due                     $0.00
+
+    """
 }
