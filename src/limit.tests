@@ -60,13 +60,13 @@ test "with no effort the limit is still kept, and the answer says that less cash
   expect (answer.cash_due(), answer.forfeited(), answer.is_lowest_cash) == (50, 0, true)
 }
 
-test "whole dollars aren't searched for the odd cents that they can't make" {
+test "under a limit, whole dollars aren't searched for the odd cents that they can't make" {
   wallet: List<Stack> = [stack(1 << 56, "match", 100), stack(1 << 56, "snap", 100)]
   answer = limited(49, [item("produce", max_cents - 50)], wallet, effort: 0)
   expect (answer.cash_due(), answer.is_lowest_cash) == (50, true)
 }
 
-test "nor are they when a voucher that gives change can only buy other goods" {
+test "odd cents aren't searched for when the voucher that gives change only buys other goods" {
   wallet: List<Stack> = [stack(99, "senior", 300), stack(99, "snap", 100), stack(1, "health", 500)]
   var market = farmers_market()
   market.kinds["health"] = with_change([500], ["soap"])
@@ -75,7 +75,7 @@ test "nor are they when a voucher that gives change can only buy other goods" {
   expect (answer.cash_due(), answer.is_lowest_cash) == (37, true)
 }
 
-test "but a voucher that gives change can make up the odd cents on the same goods" {
+test "a voucher that gives change can make up the odd cents on the tokens' own goods" {
   var market = farmers_market()
   market.kinds["health"] = with_change([100], ["produce"])
   market.kinds["snap"] = no_change([1000], ["bread"])

@@ -165,7 +165,7 @@ test "any small sale has the least cash, wins every tie-break, and has no spare 
   expect_as_model(seed)
 }
 
-test "so do these five thousand" {
+test "five thousand small sales have the least cash, win every tie-break, and have no spare piece" {
   set_time_limit(120s)
   for seed in 0..5000 { expect_as_model(u64(seed)) }
 }
@@ -204,7 +204,7 @@ test "any small sale has the least cash within its limit, and wins every tie-bre
   expect_limits_as_model(seed)
 }
 
-test "so do these twenty thousand, with each of their limits" {
+test "twenty thousand small sales have the least cash within each limit, and win every tie-break" {
   set_time_limit(120s)
   for seed in 0..20_000 { expect_limits_as_model(u64(seed)) }
 }
@@ -259,7 +259,7 @@ test "any small sale hands over the least of its saved kinds, and wins every tie
   expect_saving_as_model(seed)
 }
 
-test "so do these ten thousand, with or without a limit" {
+test "ten thousand small sales hand over the least of their saved kinds, with or without a limit" {
   set_time_limit(120s)
   for seed in 0..10_000 { expect_saving_as_model(u64(seed)) }
 }
@@ -318,7 +318,7 @@ test "any small sale has room for just what its pieces could also pay for" (seed
   expect_rooms_as_model(seed)
 }
 
-test "so do these ten thousand" {
+test "ten thousand small sales have room for just what their pieces could also pay for" {
   set_time_limit(120s)
   for seed in 0..10_000 { expect_rooms_as_model(u64(seed)) }
 }

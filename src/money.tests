@@ -5,7 +5,7 @@ test "amounts are read as a cashier would type them" {
   expect read_dollars("40000000") == max_cents
 }
 
-test "anything else is refused" {
+test "a misshapen amount, a fraction of a cent or too large an amount is refused" {
   expect read_dollars(each("", ".", "$", "-1", "+1", "1e2", "4,50", "4.505", "1.2.3")) is none
   expect read_dollars(each("40000000.01", "99999999999999999999")) is none
 }

@@ -38,7 +38,7 @@ test "a huge stack doesn't overflow" {
   expect needed_totals(purses) == [1500]
 }
 
-test "nor do many huge stacks of the same piece" {
+test "many huge stacks of the same piece don't overflow" {
   wallet = List.filled(1000, stack(1 << 56, "snap", 500))
   expect needed_totals(Purses(farmers_market(), sale([item("bread", 1200)], wallet))) == [1500]
 }

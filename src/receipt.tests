@@ -188,7 +188,7 @@ test "the printed lines of any small sale add up, and agree with its split" (see
   expect_true_receipt(seed)
 }
 
-test "so do those of these six thousand" {
+test "the printed lines of six thousand small sales add up, and agree with their splits" {
   set_time_limit(120s)
   for seed in 0..6000 { expect_true_receipt(u64(seed)) }
 }

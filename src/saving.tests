@@ -36,7 +36,7 @@ test "a kind is saved before another with the same rules, even if that takes mor
   expect counts(split_saving("match", [item("produce", 600)], wallet)) == [1, 4]
 }
 
-test "or more change" {
+test "a kind is saved before another with the same rules, even if that takes more change" {
   wallet: List<Stack> = [stack(1, "health", 500), stack(1, "gift", 1000)]
   expect counts(split_saving("health", [item("dairy", 400)], wallet)) == [0, 1]
 }
@@ -75,7 +75,7 @@ test "saving is settled for ordinary sales, whether in dollars, coins or a card'
   }
 }
 
-test "so it is when every kind has a few coins, too few to make up most amounts" {
+test "saving is settled when every kind has a few coins, too few to make up most amounts" {
   set_time_limit(120s)
   var rng = random.new(1)
   for _ in 0..300 {

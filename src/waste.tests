@@ -131,7 +131,8 @@ test "the search finishes for two thousand full baskets and fat wallets" {
   }
 }
 
-// The test above found this sale. The soap takes all of the credit, so there can be no change.
+// This sale was drawn at the busy market. The soap takes all of the credit, so there can be no
+// change.
 test "odd cents are known to be forfeited when the vouchers that give change are all needed" {
   basket: List<Item> = [
     item("produce", 11_057),
