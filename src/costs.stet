@@ -20,7 +20,9 @@ pub fn Cost.of(self, purses: Purses, handfuls: [Handful]) -> Int {
         if purses.all[at].rules.gives_change { 0 } else { amounts[at] }
       })
 
-      tokens.sum() - purses.coverage.covered(tokens)
+      // Even a flow of nothing takes time, if there are thousands of categories.
+      handed = tokens.sum()
+      if handed == 0 { 0 } else { handed - purses.coverage.covered(tokens) }
     }
     :saved => List.filled_by(amounts.size, at => purses.all[at].saved_in(handfuls[at])).sum()
     :handed => amounts.sum()
@@ -38,9 +40,18 @@ pub data Waste { forfeited: Int = 0, saved: Int = 0, change: Int = 0 }
 pub Waste is Ordered
 
 pub fn waste_of(purses: Purses, handfuls: [Handful]) -> Waste {
-  forfeited = Cost.forfeit.of(purses, handfuls)
-  excess = Cost.handed.of(purses, handfuls) - purses.coverage.covered(totals(handfuls))
-  Waste { forfeited, saved: Cost.saved.of(purses, handfuls), change: excess - forfeited }
+  var waste = Waste {
+    forfeited: Cost.forfeit.of(purses, handfuls),
+    saved: Cost.saved.of(purses, handfuls),
+  }
+
+  // The change takes another flow, so it's only worked out if there can be any.
+  if purses.all.any(purse => purse.rules.gives_change) {
+    excess = Cost.handed.of(purses, handfuls) - purses.coverage.covered(totals(handfuls))
+    waste.change = excess - waste.forfeited
+  }
+
+  waste
 }
 
 pub fn Waste.plus(self, is_change: Bool, excess: Int) -> Waste {

@@ -13,6 +13,7 @@ import ./purses { Handful, Purse, Purses, totals }
 pub type Search {
   purses: read Purses,
   full: List<Int>,
+  later_steps: List<Int>,  // The common step of each purse and all those after it.
   target: Int,
   can_get_change: Bool,  // False if every cent of the kinds that give change has to be spent.
   effort: Effort,
@@ -54,10 +55,16 @@ fn Search.new(purses: Purses, start: [Handful], most_effort: Size) -> Search fai
     saved_in_options.push(options[at].map(handful => purse.saved_in(handful)))
   }
 
+  var later_steps = purses.all.map(purse => purse.step)
+  for at in reverse 1..later_steps.size {
+    later_steps[at - 1] = later_steps[at - 1].gcd(later_steps[at])
+  }
+
   everything = purses.everything()
   Search {
     purses,
     full: totals(everything),
+    later_steps,
     target: purses.coverage.covered(totals(start)),
     can_get_change: waste_of(purses, everything).change > 0,
     effort,
@@ -139,9 +146,7 @@ pub fn Search.short_with(edit self, later: [Int]) -> Int fails OutOfEffort {
 // multiples of their common step, so whole dollars have to overshoot odd cents. At best that comes
 // back as change.
 pub fn Search.after_reaching(self, amount: Int, waste: Waste) -> Waste {
-  var step = 0
-  for purse in @later_purses() { step = step.gcd(purse.step) }
-  waste.plus(@can_get_change, amount.round_up(step) - amount)
+  waste.plus(@can_get_change, amount.round_up(@later_steps[@taken.size]) - amount)
 }
 
 // A tie goes to whichever takes more from earlier purses.
