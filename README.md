@@ -1,10 +1,13 @@
 # tender
 
-Splits a farmers market basket among restricted vouchers, matching tokens and cash, so that the
-shopper pays as little cash as the market's rules allow. It's a Stet library, with a small command
-for the cashier.
+At a farmers market, a shopper may pay for one basket with vouchers, matching tokens and cash. Each
+kind of voucher or token may only buy certain goods, and some kinds give no change, so their excess
+is forfeited. This program says which pieces to hand over, what each pays for, and how much cash is
+still due, so that the shopper pays as little cash as the market's rules allow. It's a Stet library,
+with a small command for the cashier.
 
 ## The command
+Build it, and give it the market's rules and a sale:
 ```
 stet build
 tmp/main examples/rules.txt examples/sale.txt
@@ -61,6 +64,11 @@ Amounts are in dollars, and a basket or a piece can be up to $40,000,000. The ex
 mistake in the rules or the sale, 2 for a wrong command line or a file that can't be read, and 3 if
 the receipt couldn't be written.
 
+### Which pieces it chooses
+The lowest cash comes first. Ties go to the least forfeited, then to handing over least of any saved
+kinds, then to the least change, then to spending no-change kinds and those that buy the fewest
+goods, and then to the fewest pieces of each. NOTES.md has the finer rules.
+
 ### Losing less on no-change pieces
 A receipt that forfeits anything says what more the shopper could take for nothing. For $5.05 of
 peaches and two $5 senior vouchers, that's:
@@ -93,12 +101,6 @@ Saving never costs cash, and never forfeits more. Within that, as little of the 
 handed over as will do, by their face value together, even if that means more change. So for $4 of
 corn the same shopper hands over two tokens, since a voucher would forfeit $1.
 
-If a saved piece is handed over, and the saved value isn't known to be least, the receipt ends with
-this, after any other warning:
-```
-Other pieces might keep more of the saved kinds.
-```
-
 ## The library
 Copy the .stet files in src/, apart from main.stet, to a folder of your program, such as
 src/tender/.
@@ -125,46 +127,32 @@ That prints `2 tokens, 50 lost, 400 due`, since the library counts in cents. Wha
 src/market.stet, where you can also build a `Market` without any text, and what comes out is in
 src/splits.stet.
 
-To set a limit, give the `Sale` a `forfeit_limit`, such as 100. The `Split` has the extra cash in
-`cost_of_limit`, and `is_lowest_cash` says whether the cash is known to be lowest. Each of its
-`rooms` has its `goods` and its `amount`. To save kinds, give the `Sale` its `saved_kinds`, such as
-`Set.of(["match"])`. The `Split`'s `is_least_saved` is false if other pieces might keep more of
-them.
+To set a limit, give the `Sale` a `forfeit_limit`, such as 100, and read the extra cash from the
+`Split`'s `cost_of_limit`. To save kinds, give the `Sale` its `saved_kinds`, such as
+`Set.of(["match"])`. Each of the `Split`'s `rooms` has its `goods` and its `amount`.
 
-## How it chooses
-The lowest cash comes first. Ties go to the least forfeited, then to handing over least of the saved
-kinds, then to the least change, then to spending no-change kinds and those that buy the fewest
-goods, and then to the fewest pieces of each.
+## The three warnings
+Finding the best pieces can take very long, so each search stops after a set amount of work. The
+receipt is then still a correct way to pay, and it ends with a warning if other pieces might do
+better. A program that uses the library finds the same in three fields of the `Split`.
 
-`hold` lines for the same piece are added up first, so how a wallet is typed makes no difference to
-the cash, the forfeit or what's kept. They stay apart on the receipt.
+- "The forfeit is within the limit, but other pieces might leave less cash due." This can only
+  happen under a limit that costs cash. `is_lowest_cash` is then false.
+- "The cash due is the lowest possible, but other pieces might forfeit less or need less change."
+  `is_least_waste` is then false. The receipt leaves this out if it has the warning above, and it
+  never has it if nothing is forfeited or given back.
+- "Other pieces might keep more of the saved kinds." This comes last, and only if a saved piece is
+  handed over. `is_least_saved` is then false.
 
-The cash is found by a maximum flow. The ties are a subset-sum problem, so that search has a limit
-on its work, which `split`'s `effort` can change. It tries each kind's totals for about a third of a
-second, and if that isn't enough, it gets as much effort again to go on by bisection. If it still
-stops early, the cash is the lowest, and the receipt says that other pieces might waste less. The
-library says so by `is_least_waste`. If it has found a way that wastes nothing, it gives no such
-warning, though the later tie-breaks may not have been settled. `effort` doesn't limit the flows
-that find the cash, which can take seconds if a shopper holds hundreds of kinds.
+`split` takes an `effort` after the sale, which lets the searches do more work or less. By default,
+each may run for about a third of a second, and then do as much work again by another method.
 
-If that answer forfeits more than the sale's limit, the lowest cash is a subset-sum problem too. One
-more search finds it, and another breaks the ties, and each gets the same `effort`. If the first
-stops early, the limit is still kept, and the receipt says that other pieces might leave less cash
-due.
-
-All of that is done as if nothing were saved. If the answer hands over a saved kind, a last search,
-with the same `effort`, looks for pieces that pay just as much with less of it. If some is still
-handed over, the receipt has the warning about saving when that search stops early, or when the cash
-or the forfeit may not be least.
-
-The rooms take two flows for each set of kinds that may buy some category. `effort` doesn't limit
-those either, and they can take seconds for a basket with thousands of categories.
-
-### Where the searches stop
-These are the warnings on drawn sales, each with a dozen items, about $20 of each kind, a limit
-under $1, and about half of its kinds saved. A third were in whole dollars, a third could also have
-nickels, dimes and quarters, and a third cents and quarters. Half were at markets where a limit is
-hard to settle: each kind buys up to three categories, at most one gives change, and the limit is 0.
+## Measured limits
+This table counts the warnings on drawn sales. Each had a dozen items, about $20 of each kind, a
+limit under $1, and about half of its kinds saved. A third were in whole dollars, a third could also
+have nickels, dimes and quarters, and a third could have cents and quarters. Half were at markets
+where a limit is hard to settle: each kind buys up to three categories, at most one gives change,
+and the limit is 0.
 
 | Kinds held | Sales  | Cash may not be lowest | Waste may not be least | More might be saved |
 |-----------:|-------:|-----------------------:|-----------------------:|--------------------:|
@@ -182,64 +170,56 @@ denominations.
 Most of the five-kind sales took a millisecond or two. With coins, one in a hundred took about half
 a second or more, and the slowest two seconds. The slowest sale of all took four.
 
-## What's proved, and what's tested
-**Proved:** `split` refuses a sale exactly when the sale or the rules name unknown goods, the
-shopper holds an unknown kind or denomination, an unknown kind is saved, or the basket is over
-$40,000,000.
+`effort` doesn't limit all of the work. A sale can take seconds if the shopper holds hundreds of
+kinds, or if the basket has thousands of categories.
 
-**Checked on every call:** `split` audits its own answer, and panics rather than return one that
-fails. It's proved that any answer that passes keeps the rules below. A stack is the pieces on one
-`hold` line, and src/promises.stet has the exact words.
-- With no limit on the forfeit, the cash due is the lowest possible, whatever is saved, and
-  `is_lowest_cash` is true. The same goes for a limit that's said to cost nothing.
-- The forfeit is within the limit, and the limit costs no more cash than it's said to.
-- `is_least_saved` is only false if a saved piece is handed over.
-- Each room that's shown can be paid for by the no-change pieces that are handed over, with the same
-  cash and the same change. No room takes the basket over $40,000,000.
-- Nothing pays for goods that it isn't allowed to buy.
-- The shopper holds every piece that's handed over.
-- Each item is paid exactly. The pieces and the cash add up to the basket, the change and the
-  forfeit.
-- A no-change piece gets no change, and a piece that gives change forfeits nothing.
-- The change or forfeit on a stack of pieces is less than one of them.
-- Every piece that's handed over is needed. Without it, the others that are handed over would leave
-  more cash due, however they were spent.
-- No piece comes back whole as change by way of another. Among the stacks that may buy all that its
-  own stack pays for, the change and forfeit add up to less than the piece. Most of it can still
-  come back: a $5 token and a $5 voucher for $5.01 of produce leave $4.99 of change.
-- The payments are in the order of the stacks and then of the items, and none is repeated or for
-  nothing. A stack has a payment exactly when some of it is handed over.
+## What's proved, and what's only tested
+### Proved
+`split` refuses a sale exactly when the sale or the rules name unknown goods, the shopper holds an
+unknown kind or denomination, an unknown kind is saved, or the basket is over $40,000,000.
 
-The proofs start at the `Market` and the `Sale`, and stop at the fields of the `Split`, so they
-don't cover reading the text or printing the receipt. Nor do they say that the pieces are the ones
-that forfeit least, that a saved kind is kept, or that `is_least_saved` is false when it should be.
+### Checked on every call
+The searches aren't proved. Instead, `split` audits its own answer, and panics rather than return
+one that fails. It's proved that an answer that passes the audit keeps the rules below, and
+src/promises.stet has their exact words.
 
-**Only tested:**
-- That the audit always passes, so that a sale that isn't refused gets an answer.
-- That the cash is the lowest within a limit that costs something, unless the answer says otherwise,
-  and that the cost isn't overstated. Thousands of small sales are compared with the model below, at
-  every limit that makes a difference, and sales at real prices with every mix of their pieces.
-- That ordinary sales, of a dozen items and about $100 in five kinds, get no warning with a limit or
-  with saving, whether they're in dollars, coins or a card's cents.
-- That each room is as large as it can be, that none is left out, and their order. A model tries
-  adding every amount of every category to thousands of small sales.
-- That the forfeit is least unless the answer says otherwise, and then the change if nothing is
-  saved, and the later tie-breaks, down to the kind that's listed first and the fewest pieces.
-  Thousands of small sales are compared with a model that tries every way to spend every piece, and
-  then scaled up to nearly the largest basket.
-- That as little of the saved kinds is handed over as will do, unless the receipt says otherwise,
-  and that the later ties then fall as they do without saving. Small sales are compared with the
-  same model, also with too little effort, and sales at real prices with every mix of their pieces.
-- That saving costs no cash under a limit either, forfeits no more and brings neither of the other
-  warnings, wherever the searches stop.
-- That saving is settled at one sample market with nine kinds in whole dollars, and for ordinary
-  wallets that also have a card with up to $20,000,000 as cents.
-- That the cash, forfeit, saved value, change and warnings are the same however the pieces are
-  spread over `hold` lines, wherever the searches stop.
-- That cash falls on the later items, and a kind's change or forfeit on its smallest pieces.
-- That the search finishes for busy sales at one market with nine kinds of payment, and for small
-  sales that also have a few stacks of thousands of pieces.
-- The receipt, and the totals that `Split`'s methods give. Thousands of drawn receipts are read back
-  from their text, and have to add up and agree with their splits line by line.
-- Reading the two text formats, by fixed cases, by drawn sales that are typed into the command, and
-  by drawn texts with comments and mixed line endings.
+**The cash is lowest.** With no limit, or one that's said to cost nothing, no way to pay leaves less
+cash due, whatever is saved, and `is_lowest_cash` is true. The forfeit is within any limit, and the
+limit costs no more cash than it's said to.
+
+**The payments are allowed, and they add up.** The shopper holds every piece that's handed over, and
+nothing pays for goods that it may not buy. Each item is paid exactly, and the pieces and the cash
+come to the basket, the change and the forfeit. A no-change piece gets no change, and a piece that
+gives change forfeits nothing. The payments are in order, none is repeated or for nothing, and a
+`hold` line has one exactly when some of its pieces are handed over.
+
+**No piece is spare.** Without any one of them, the others that are handed over would leave more
+cash due. The change or forfeit on a `hold` line is less than one of its pieces, and no piece comes
+back whole as change by way of others that could have paid in its place. Most of one still can: a $5
+token and a $5 voucher for $5.01 of produce leave $4.99 of change.
+
+**The room is real.** The no-change pieces that are handed over can pay for each room that's shown,
+with the same cash and change, and no room takes the basket over $40,000,000.
+
+**A doubt about saving has a cause.** `is_least_saved` is only false if a saved piece is handed
+over.
+
+### Only tested
+It's only tested that the audit always passes, so that a sale that isn't refused gets an answer.
+
+It's only tested that a receipt with no warning has the lowest cash under a limit that costs
+something, forfeits least and keeps most of the saved kinds. So is the order of the later ties,
+which a search that stops early may leave unsettled. Thousands of small sales are compared with a
+model that tries every way to spend every piece, and sales at real prices are compared with every
+mix of their pieces. The same model checks that a limit's cost isn't overstated. Another checks that
+each room is as large as it can be, and that none is left out.
+
+It's only tested that saving costs no cash under a limit and never forfeits more, and that spreading
+pieces over `hold` lines changes no total or warning. Those tests also stop the searches early.
+Others expect no warning for drawn ordinary sales, with about $100 in five kinds.
+
+The proofs start at the `Market` and the `Sale`, and stop at the fields of the `Split`. So reading
+the text, printing the receipt and its warnings, and the totals from `Split`'s methods are only
+tested. Thousands of drawn receipts are read back from their text, and have to add up.
+
+To run the proofs and the tests, use `stet prove --thorough` and `stet test --thorough --scripts`.
